@@ -1,0 +1,24 @@
+# Notes
+
+## Open questions
+SPEC.md leaves these open. Each is followed by what the server does today.
+
+- **Do consoles share one network?** Yes. The server is one control room, so a snapshot from any
+  console replaces the network for all of them. Nobody signs in.
+- **Which side of a split is "cut off"?** The side without the slack station, which each snapshot
+  names, even if that side is the larger. It goes dark, even if it has generators of its own.
+- **What if generation and demand differ?** The slack station makes up the difference, without
+  limit, and the results say by how much.
+- **Who states the tolerance?** The server does. It's 0.001 MW.
+- **Can a network be secure if it's overloaded before any line is lost?** No, even if every listed
+  failure passes.
+- **Does a split pass if it cuts off only stations with no demand?** No. Every split fails.
+
+## Rules that must always hold
+1. I'm told "secure" only after every failure that I listed has been checked and has passed.
+2. When a failure splits the network, I'm told exactly which stations are cut off.
+3. The flows that I'm shown balance at every station, to within 0.001 MW.
+4. Flow divides according to reactance, and I'm told of every line that's over its limit.
+5. Once a new snapshot is loaded, my unfinished studies end as superseded, and say nothing more.
+6. My what-if goes ahead of every sweep's remaining work.
+7. A sweep checks likely trouble first.
