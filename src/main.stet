@@ -1,0 +1,31 @@
+// next-line --listen HOST:PORT
+//
+// A grid study server, which tests what the loss of each power line would do to the others.
+// README.md describes its protocol.
+
+import cli
+import net
+import tasks
+import server/listener
+import ./state { Shared }
+import ./talk
+
+data Options is cli.Cli {
+  listen: net.Address,  // where consoles connect
+}
+
+// The exit code is 2 for a bad option, and 1 for any other failure.
+fn main() {
+  Options { listen: address } = cli.read<Options>("next-line")
+  with Shared = state.new() {
+    has_listened = listener.serve(
+      address.host,
+      address.port,
+      talk.options,
+      port => Console.line("listening on {address.line_with_port(port)}"),
+      connection => talk.handle_connection(edit connection),
+      talk.send_goodbye,
+    )
+    if not has_listened { tasks.quit(1) }
+  }
+}

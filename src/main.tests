@@ -1,0 +1,91 @@
+// These tests run the real main on a simulated network and clock, so a wait takes no time and a
+// race can be repeated.
+import json
+import tasks
+import server/scenarios { checkpoint, send_sigterm, wait, write_bytes }
+import ./grid { Description }
+import ./protocol { Message, Request }
+import ./samples { triangle }
+
+fn with_server(scenario: fn()) {
+  scenarios.run(main, settings: ["--listen", "127.0.0.1:8090"], scenario)
+}
+
+// Sends text on the named connection, which stays open, and returns what arrives within a second.
+fn exchange(console: Str, text: Str) -> Text { write_bytes(console, text, 1s).bytes().utf8_lossy() }
+
+fn send(console: Str, request: Str) -> Text { exchange(console, "{request}\n").trim() }
+
+fn receive(console: Str) -> Text { exchange(console, "").trim() }
+
+fn messages(text: Str) -> List<Message> { text.lines().map(line => json.decode<Message>(line)) }
+
+fn snapshot(description: Description) -> Text { json.encode(Request.snapshot(description)) }
+
+fn refusal(code: Str, message: Str) -> Text {
+  json.object().put("type", "error").put("code", code).put("message", message).finish()
+}
+
+// Returns the new snapshot's number.
+fn load(console: Str, description: Description) -> Int {
+  [:loaded(loaded)] = messages(send(console, snapshot(description))) else panic("it wasn't loaded")
+  loaded.snapshot
+}
+
+test "consoles that load at once each get a different snapshot number" with scenarios {
+  with_server(() => {
+    numbers = simulate(only: [], () => tasks.map_index(3, i => load("console-{i}", triangle())))
+    expect numbers.sorted() == [1, 2, 3]
+  })
+}
+
+test "a bad request or network is refused, and the console may try again" with scenarios {
+  with_server(() => {
+    good = snapshot(triangle())
+    expect send("a", good.replace(`"slack":"dam"`, `"slack":"moon"`))
+      == refusal("bad_network", "no station is named moon")
+
+    for bad in [
+      good.replace(`"reactance":1`, `"reactance":0`),
+      good.replace(`"reactance":1`, `"reactance":"NaN"`),
+      good.replace(`"demand_mw":90`, `"demand_mw":-90`),
+      good.replace(`"demand_mw":90`, `"demand_mw":1000001`),
+      good.replace("demand_mw", "demand"),
+      good.replace("snapshot", "photo"),
+    ] {
+      expect messages(send("a", bad)) is [:error(error)] and error.code is :bad_request
+    }
+
+    expect send("a", " ") == ""
+    expect load("a", triangle()) == 1
+  })
+}
+
+test "a line that isn't JSON closes the connection" with scenarios {
+  with_server(() => {
+    reply = write_bytes("a", "HELO there\n{snapshot(triangle())}\n", 1s)
+    expect reply.bytes().trim() == `{"type":"closing","reason":"not_json"}`
+    expect reply.is_closed()
+  })
+}
+
+test "a console may be silent for an hour" with scenarios {
+  with_server(() => {
+    _ = load("a", triangle())
+    wait(59m)
+    expect receive("a") == ""
+    wait(2m)
+    expect receive("a") == `{"type":"closing","reason":"idle"}`
+  })
+}
+
+test "a shutdown doesn't wait for an idle console" with scenarios {
+  with_server(() => {
+    _ = load("a", triangle())
+    since = checkpoint()
+    send_sigterm()
+    expect since.exit_codes() == [0]
+    expect checkpoint().at - since.at < 1000
+    expect receive("a") == `{"type":"closing","reason":"shutdown"}`
+  })
+}

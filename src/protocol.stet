@@ -1,0 +1,29 @@
+// What consoles and the server say to each other: one JSON object on each line.
+import json { Json }
+import ./grid { Description, Flaw }
+
+pub type Request = snapshot(Description)
+pub Request is Json { tag = :member("type") }
+
+pub type Message = loaded(Loaded) | error(Refusal) | closing(Closing)
+pub Message is Json { tag = :member("type") }
+
+pub data Loaded { snapshot: Int }
+pub data Refusal { code: Code, message: Text }
+pub type Code = bad_request | bad_network
+pub data Closing { reason: CloseReason }
+pub type CloseReason = not_json | too_long | idle | full | shutdown
+
+pub fn Message.line(self) -> Text { json.encode(self) + "\n" }
+
+pub fn bad_network(flaw: Flaw) -> Refusal {
+  message = match flaw {
+    :too_large => "a network has at most {grid.max_stations} stations and {grid.max_lines} lines"
+    :repeated_station(name) => "two stations are named {name}"
+    :repeated_line(name) => "two lines are named {name}"
+    :unknown_station(name) => "no station is named {name}"
+    :loops_back(name) => "line {name} has the same station at both ends"
+  }
+
+  Refusal { code: :bad_network, message }
+}
