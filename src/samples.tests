@@ -19,3 +19,14 @@ pub fn triangle(limit_mw: Power = 100) -> Description {
     lines: ["dam-mill", "mill-town", "dam-town"].map(name => line(name, 1.0, limit_mw)),
   }
 }
+
+// The triangle, with a spur from the town to a farm and then a mine. The spur draws 6 MW, which the
+// dam has to make up.
+pub fn valley(limit_mw: Power = 100) -> Description {
+  var network = triangle(limit_mw)
+  network.stations.push(Station { name: "farm", generation_mw: 4, demand_mw: 3 })
+  network.stations.push(Station { name: "mine", demand_mw: 7 })
+  network.lines.push(line("town-farm"))
+  network.lines.push(line("mine-farm"))
+  network
+}
