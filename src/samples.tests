@@ -1,5 +1,5 @@
 // Networks that several modules' tests share.
-import ./grid { Description, LineDescription, Power, Reactance, Station }
+import ./grid { Description, LineDescription, Mw, Power, Reactance, Station }
 
 // A line named after its ends, as in "dam-town".
 pub fn line(name: Str, reactance: Reactance = 1.0, limit_mw: Power = 1000) -> LineDescription {
@@ -29,4 +29,37 @@ pub fn valley(limit_mw: Power = 100) -> Description {
   network.lines.push(line("town-farm"))
   network.lines.push(line("mine-farm"))
   network
+}
+
+// Generated parts of a network, from which `sketch` makes one.
+pub data LineSketch { from: u8, to: u8, decades: Decades, limit_mw: u8 }
+pub data StationSketch { generation_mw: u8, demand_mw: u8, feeder: LineSketch }
+pub type Decades = Int where -6 <= it <= 6
+
+pub data Sketch { stations: List<StationSketch>, extra_lines: List<LineSketch>, slack: u8 }
+  where 1 <= stations.size <= 5 and extra_lines.size <= 4
+
+// A connected network. Each station after the first has a feeder from an earlier one.
+pub fn sketch(parts: Sketch) -> Description {
+  var stations: List<Station> = [Station { name: "0" }], lines = List<LineDescription>()
+  for StationSketch { generation_mw, demand_mw, feeder } in parts.stations {
+    lines.push(sketch_line("{Int(feeder.from) % stations.size}-{stations.size}", feeder))
+    stations.push(Station {
+      name: "{stations.size}",
+      generation_mw: Mw(generation_mw),
+      demand_mw: Mw(demand_mw),
+    })
+  }
+
+  for at, extra in parts.extra_lines {
+    from = Int(extra.from) % stations.size
+    to = (from + 1 + Int(extra.to) % (stations.size - 1)) % stations.size
+    lines.push(sketch_line("{from}-{to}-{at}", extra))
+  }
+
+  Description { slack: "{Int(parts.slack) % stations.size}", stations, lines }
+}
+
+fn sketch_line(name: Str, parts: LineSketch) -> LineDescription {
+  line(name, "1e{parts.decades}".to_float() else panic("that's a number"), Mw(parts.limit_mw))
 }
