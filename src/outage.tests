@@ -1,0 +1,63 @@
+import random
+import ./grid { Description, Station }
+import ./kirchhoff
+import ./samples { Sketch, line, triangle, valley }
+
+fn lose(description: Description, name: Str) -> Outcome {
+  at = description.lines.find_where(each => each.name == name) else panic("no such line")
+  check(Frozen.of(grid.build(description)), at)
+}
+
+test "the other path takes over a lost line's flow" {
+  expect lose(triangle(), "dam-town").flows == [90, 90, 0]
+  expect lose(triangle(), "dam-mill").flows == [0, 0, 90]
+}
+
+test "a line may carry exactly its limit, but not a watt more" {
+  expect lose(triangle(90), "dam-town").passes()
+
+  outcome = lose(triangle(89.999999), "dam-town")
+  expect outcome.overloads() == [0, 1] and not outcome.passes()
+}
+
+test "after a split, the rest of the network is solved without the lost area" {
+  outcome = lose(valley(), "mine-farm")
+  expect outcome.is_cut_off == [false, false, false, false, true]
+  expect outcome.slack_mw == -1
+  expect outcome.flows == [29.666667, 29.666667, 59.333333, -1, 0]
+  expect outcome.overloads() == [] and not outcome.passes()
+  expect lose(valley(59), "mine-farm").overloads() == [2]
+}
+
+test "the balance check allows a kilowatt either way, and no more" {
+  built = grid.build(triangle())
+  nobody = [false, false, false]
+  expect is_balanced(built, nobody, [30, each(30.001, 29.999), 60], 0)
+  expect not is_balanced(built, nobody, [30, each(30.001001, 29.998999), 60], 0)
+  expect not is_balanced(built, nobody, [30, 30, 60], 1)
+}
+
+test "every outcome matches Kirchhoff's theorem to the nearest watt" (parts: Sketch) {
+  built = Frozen.of(grid.build(samples.sketch(parts)))
+  for lost in 0..built.lines.size {
+    outcome = check(built, lost)
+    supplied = kirchhoff.supplied(built, kirchhoff.lines_without(built, lost))
+    for station, is_cut_off in outcome.is_cut_off { expect is_cut_off != supplied.has(station) }
+    for at, wanted in kirchhoff.flows(built, lost) {
+      expect (F64(outcome.flows[at]) - wanted).abs() < 0.501e-6
+    }
+  }
+}
+
+test "flows balance at the largest size and power, with reactances from both extremes" {
+  var rng = random.new(each(0..4))
+  reach = each(3, 499)
+  stations = List.filled_by(500, i => Station { name: "{i}", demand_mw: 1_000_000 })
+  lines = List.filled_by(1000, i => {
+    step = if i < 499 { 1 } else { 1 + rng.below(reach) }
+    line("{i % 500}-{(i + step) % 500}-{i}", [1e-6, 0.3, 1e6][rng.below(3)])
+  })
+
+  // The check would panic if they didn't.
+  expect lose(Description { slack: "0", stations, lines }, "7-8-7").slack_mw == 500_000_000
+}
