@@ -32,6 +32,7 @@ pub type Flaw =
   | repeated_line(Text)
   | unknown_station(Text)
   | loops_back(line: Text)
+  | not_connected(station: Text)
 
 pub fn build(description: Description) -> Grid fails Flaw {
   Description { slack, stations, lines } = description

@@ -32,6 +32,29 @@ fn load(console: Str, description: Description) -> Int {
   loaded.snapshot
 }
 
+test "a snapshot is answered with the intact network's flows and the tolerance" with scenarios {
+  with_server(() => {
+    request = `{"type":"snapshot","slack":"a",`
+      + `"stations":[{"name":"a","generation_mw":5},{"name":"b","demand_mw":7.5}],`
+      + `"lines":[{"name":"L","from":"b","to":"a","reactance":1e-2,"limit_mw":7}]}`
+    loads = `[{"line":"L","flow_mw":-7.500000,"limit_mw":7.000000}]`
+    expect send("a", request)
+      == `{"type":"loaded","snapshot":1,"tolerance_mw":0.001000,`
+        + `"result":{"passed":false,"overloads":`
+        + loads
+        + `,"slack_mw":2.500000,"flows":`
+        + loads
+        + "}}"
+  })
+}
+
+test "a network that's already split is refused" with scenarios {
+  with_server(() => {
+    expect send("a", snapshot(Description { ..triangle(), lines: [samples.line("dam-mill")] }))
+      == refusal("bad_network", "station town has no route to the slack station")
+  })
+}
+
 test "consoles that load at once each get a different snapshot number" with scenarios {
   with_server(() => {
     numbers = simulate(only: [], () => tasks.map_index(3, i => load("console-{i}", triangle())))

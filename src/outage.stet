@@ -1,6 +1,6 @@
 // Checks one failure: who is cut off, what each line then carries, and which are overloaded.
 import ./flow
-import ./grid { Grid, Mw }
+import ./grid { Grid, Mw, Station }
 import ./islands
 
 pub const tolerance_mw: Mw = 0.001
@@ -26,17 +26,17 @@ pub type Outcome {
   }
 
   // Every other station balances to within 1,000 watts.
-  claim every at, station in @grid.stations {
-    @is_cut_off[at]
-      or -1_000
-        <= (
-          station.generation_mw.units
-            - station.demand_mw.units
-            + (if at == @grid.slack { @slack_mw.units } else { 0 })
-            - watts_leaving(@grid, @flows, at, @flows.size)
-        )
-        <= 1_000
+  claim every station, is_cut_off in @is_cut_off {
+    is_cut_off or -1_000 <= watts_left_over(@grid, @flows, @slack_mw, station) <= 1_000
   }
+
+spec fn watts_left_over(grid: Grid, flows: [Mw], slack_mw: Mw, at: Int) -> Int {
+  require 0 <= at < grid.stations.size
+
+  station = grid.stations[at]
+  generated = station.generation_mw.units + (if at == grid.slack { slack_mw.units } else { 0 })
+  generated - station.demand_mw.units - watts_leaving(grid, flows, at, flows.size)
+}
 
 // What the first `count` lines carry away from a station, less what they bring to it.
 spec fn watts_leaving(grid: Grid, flows: [Mw], station: Int, count: Int) -> Int {
@@ -120,6 +120,20 @@ fn power_leaving(grid: Grid, flows: [Mw]) -> List<Mw> {
   }
 
   leaving
+}
+
+pub fn Outcome.stations_cut_off(self) -> List<Station> {
+  claim every at, station in @grid.stations { result.has(station) or not @is_cut_off[at] }
+  claim every found in result {
+    any at, station in @grid.stations { station == found and @is_cut_off[at] }
+  }
+
+  var stations = List<Station>()
+  for at, station in @grid.stations {
+    if @is_cut_off[at] { stations.push(station) }
+  }
+
+  stations
 }
 
 // The lines that carry more than their limits, in either direction.

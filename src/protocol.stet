@@ -1,6 +1,7 @@
 // What consoles and the server say to each other: one JSON object on each line.
 import json { Json }
-import ./grid { Description, Flaw }
+import ./grid { Description, Flaw, Mw }
+import ./report { Report }
 
 pub type Request = snapshot(Description)
 pub Request is Json { tag = :member("type") }
@@ -8,7 +9,7 @@ pub Request is Json { tag = :member("type") }
 pub type Message = loaded(Loaded) | error(Refusal) | closing(Closing)
 pub Message is Json { tag = :member("type") }
 
-pub data Loaded { snapshot: Int }
+pub data Loaded { snapshot: Int, tolerance_mw: Mw, result: Report }
 pub data Refusal { code: Code, message: Text }
 pub type Code = bad_request | bad_network
 pub data Closing { reason: CloseReason }
@@ -23,6 +24,7 @@ pub fn bad_network(flaw: Flaw) -> Refusal {
     :repeated_line(name) => "two lines are named {name}"
     :unknown_station(name) => "no station is named {name}"
     :loops_back(name) => "line {name} has the same station at both ends"
+    :not_connected(name) => "station {name} has no route to the slack station"
   }
 
   Refusal { code: :bad_network, message }

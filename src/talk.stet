@@ -1,11 +1,14 @@
 // Handles one console's connection.
+import cores
 import json
 import net
 import shared_state
 import tasks
 import server/listener
-import ./grid
+import ./outage
 import ./protocol { CloseReason, Closing, Loaded, Message, Refusal, Request }
+import ./report
+import ./snapshot
 import ./state { Shared }
 
 const max_request_size = 1 << 20
@@ -40,11 +43,16 @@ pub fn handle_connection(edit connection: listener.Connection) {
 fn handle_request(request: Request) -> Message {
   match request {
     :snapshot(description) => {
-      built = Frozen.of(grid.build(description)) catch flaw {
+      // This gives none only if the connection's task is canceled, as it is in a shutdown.
+      prepared = (cores.compute(() => snapshot.prepare(description)) catch flaw {
         return :error(protocol.bad_network(flaw))
-      }
+      }) else fail listener.EndReason.draining
 
-      :loaded(Loaded { snapshot: shared_state.change(Shared, (state, _) => state.load(built)) })
+      :loaded(Loaded {
+        snapshot: shared_state.change(Shared, (state, _) => state.load(prepared)),
+        tolerance_mw: outage.tolerance_mw,
+        result: report.full(prepared.intact),
+      })
     }
   }
 }
