@@ -45,7 +45,7 @@ fn Mesh.remove(edit self, center: Size, remaining: [Size]) -> Star {
   Star { center, susceptance: total, arms }
 }
 
-pub type Reduction { stars: List<Star> }
+pub type Reduction { station_count: Size, stars: List<Star> }
 
 // `is_live` has a flag for each line. The live ones must all be connected to the slack station.
 pub fn reduce(grid: Grid, is_live: [Bool]) -> Reduction {
@@ -68,7 +68,7 @@ pub fn reduce(grid: Grid, is_live: [Bool]) -> Reduction {
     stars.push(mesh.remove(center, remaining))
   }
 
-  Reduction { stars }
+  Reduction { station_count: count, stars }
 }
 
 // Adds to each station's power what it inherits from the stations that were removed before it.
@@ -100,4 +100,19 @@ pub fn solve(grid: Grid, is_live: [Bool]) -> List<F64> {
     line = grid.lines[at]
     if is_live[at] { gaps.cell(line.from, line.to) / line.reactance } else { 0.0 }
   })
+}
+
+// Returns each station's angle when 1 MW goes in at `from` and comes out at `to`. It's much quicker
+// than `solve`, but less precise where reactances differ widely, so it only suits estimates.
+pub fn Reduction.transfer_angles(self, from: Size, to: Size) -> List<F64> {
+  var powers = List.filled(@station_count, 0.0), angles = List.filled(@station_count, 0.0)
+  powers[from] = 1.0
+  powers[to] = -1.0
+  @pass_on(edit powers)
+  for star in reverse @stars {
+    angles[star.center] =
+      powers[star.center] / star.susceptance + star.arms.sum(arm => arm.share * angles[arm.station])
+  }
+
+  angles
 }

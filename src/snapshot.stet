@@ -1,12 +1,17 @@
 // A network that's ready to be studied.
 import ./grid { Description, Flaw }
 import ./outage { Outcome }
+import ./ranking
 
-pub type Snapshot { pub readonly intact: Frozen<Outcome> }
+pub type Snapshot {
+  pub readonly intact: Frozen<Outcome>,
+  pub readonly worst_first: Frozen<List<Size>>,
+}
   claim @intact.lost is none
+  claim every line in 0..@intact.grid.lines.size { @worst_first.has(line) }
 
 pub fn prepare(description: Description) -> Snapshot fails Flaw {
   intact = Frozen.of(outage.check(Frozen.of(grid.build(description)), none))
   if intact.stations_cut_off() is [station, ..] { fail Flaw.not_connected(station.name) }
-  Snapshot { intact }
+  Snapshot { intact, worst_first: Frozen.of(ranking.worst_first(intact)) }
 }

@@ -1,0 +1,56 @@
+// Orders failures so that likely trouble comes first. Its estimates decide only the order: every
+// failure still gets a full check.
+import ./flow { Reduction }
+import ./islands
+import ./outage { Outcome }
+
+// Below this, the share of a transfer that avoids a line may be nothing but rounding error.
+const least_detour_share = 1e-13
+
+// Returns every line. Those whose loss splits the network come first, by the demand that's cut
+// off. The rest follow by how far over its limit the worst line is expected to go.
+pub fn worst_first(intact: Outcome) -> List<Size> {
+  claim result.size == intact.grid.lines.size
+  claim every line in 0..intact.grid.lines.size { result.has(line) }
+
+  count = intact.grid.lines.size
+  reduction = flow.reduce(intact.grid, List.filled(count, true))
+  keys = List.filled_by(count, lost => match demand_cut_off(intact, lost) {
+    some(demand) => (0, -demand)
+    none => (1, -expected_excess(intact, reduction, lost))
+  })
+
+  List.filled_by(count, line => Size(line)).sorted_by(line => keys[line])
+}
+
+// Returns none if the network holds together.
+fn demand_cut_off(intact: Outcome, lost: Size) -> F64? {
+  is_cut_off = islands.find_cut_off(intact.grid, lost)
+  if not is_cut_off.has(true) { return none }
+
+  var demand = 0.0
+  for at, station in intact.grid.stations {
+    if is_cut_off[at] { demand += F64(station.demand_mw) }
+  }
+
+  demand
+}
+
+// Uses line outage distribution factors. To the other lines, losing a line looks like a transfer
+// between its ends that's just large enough for the line to be carrying all of it.
+fn expected_excess(intact: Outcome, reduction: Reduction, lost: Size) -> F64 {
+  lost_line = intact.grid.lines[lost]
+  angles = reduction.transfer_angles(lost_line.from, lost_line.to)
+  detour_share = 1.0 - (angles[lost_line.from] - angles[lost_line.to]) / lost_line.reactance
+  if detour_share < least_detour_share { return F64.infinity() }  // In doubt, check it early.
+
+  transfer = F64(intact.flows[lost]) / detour_share
+  var worst = -F64.infinity()
+  for at, line in intact.grid.lines {
+    if at == lost { continue }
+    change = transfer * (angles[line.from] - angles[line.to]) / line.reactance
+    worst = max(worst, (F64(intact.flows[at]) + change).abs() - F64(line.limit_mw))
+  }
+
+  worst
+}

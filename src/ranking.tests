@@ -1,0 +1,53 @@
+import ./grid { Description }
+import ./samples { Sketch, valley }
+
+fn intact(description: Description) -> Outcome {
+  outage.check(Frozen.of(grid.build(description)), none)
+}
+
+test "splits come first, by lost demand, and then the loss that overloads a line" {
+  network = valley(95)
+  names = worst_first(intact(network)).map(at => Text(network.lines[at].name))
+  expect names[..2] == ["town-farm", "mine-farm"]
+
+  var weak_detour = valley()
+  weak_detour.lines[1].limit_mw = 50
+  expect worst_first(intact(weak_detour))[..3] == [3, 4, 2]
+}
+
+test "a lightly loaded line comes before a busy one, if its loss does more harm" {
+  var network = samples.triangle()
+  network.lines[2].limit_mw = 70
+  expect worst_first(intact(network)).last() == some(2)
+}
+
+// The true harm of a loss, from a full check.
+fn harm(outcome: Outcome) -> (Bool, F64) {
+  dark = outcome.stations_cut_off()
+  if not dark.is_empty() { return (true, F64(dark.sum(station => station.demand_mw))) }
+
+  var worst = -F64.infinity()
+  for at, line in outcome.grid.lines {
+    if outcome.lost != some(at) {
+      worst = max(worst, F64(outcome.flows[at].abs() - line.limit_mw))
+    }
+  }
+
+  (false, worst)
+}
+
+test "the order agrees with full checks, if reactances are within a hundredfold" (parts: Sketch) {
+  var network = samples.sketch(parts)
+  for edit line in network.lines { line.reactance = line.reactance.pow(1.0 / 6.0) }
+  before = intact(network)
+  harms = worst_first(before).map(lost => harm(outage.check(before.grid, lost)))
+  for at in 1..harms.size {
+    (splits, megawatts) = harms[at]
+    expect harms[at - 1] >= (splits, megawatts - 0.001)
+  }
+}
+
+test "every line is ranked once, whatever the reactances" (parts: Sketch) {
+  network = samples.sketch(parts)
+  expect worst_first(intact(network)).sorted() == List.filled_by(network.lines.size, at => Size(at))
+}
