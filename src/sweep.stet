@@ -1,0 +1,65 @@
+// A sweep's progress through its list of failures, and its verdict.
+import ./outage { Outcome }
+import ./snapshot { Snapshot }
+
+pub type Verdict = secure | insecure
+
+pub type Sweep {
+  pub readonly intact: Frozen<Outcome>,
+  pub readonly lines: Frozen<List<Size>>,  // in the order that they're checked
+  pub readonly checked: Size = 0,
+  pub readonly failed: Size = 0,
+  pub readonly outcomes: ProofOnly<List<Outcome>> = proof_only([]),
+}
+  claim @outcomes.size == @checked and @checked <= @lines.size
+  claim every at, outcome in @outcomes {
+    outcome.grid == @intact.grid and outcome.lost == some(@lines[at])
+  }
+  claim @failed == @outcomes.count(outcome => not outcome.is_safe())
+
+pub fn Sweep.new(snapshot: Snapshot, listed: Set<Size>) -> Sweep {
+  require listed.all(line => line < snapshot.intact.grid.lines.size)
+  claim identical(result.intact, snapshot.intact) and result.checked == 0
+
+  // Ranking neither drops a failure nor adds one.
+  claim every line in listed { result.lines.has(line) }
+  claim every line in result.lines { listed.has(line) }
+
+  lines = snapshot.worst_first.filter(line => listed.has(line))
+  Sweep { intact: snapshot.intact, lines: Frozen.of(lines) }
+}
+
+pub fn Sweep.next_line(self) -> Size? { @lines.get(@checked) }
+
+pub fn Sweep.record(edit self, outcome: Outcome) {
+  // An outcome for another line or another network must never count.
+  require @next_line() is some(line) and outcome.lost == some(line) and outcome.grid == @intact.grid
+  claim identical(@outcomes, old @outcomes + [outcome])
+  claim identical(@lines, old @lines) and identical(@intact, old @intact)
+
+  if not outcome.passes() { @failed += 1 }
+  @checked += 1
+  @outcomes = proof_only(@outcomes + [outcome])
+}
+
+// Returns none until every failure has been checked, even if one has already failed.
+pub fn Sweep.verdict(self) -> Verdict? {
+  claim (result is none) == (@checked < @lines.size)
+  claim if result is some(:secure) { @has_passed_everything() }
+
+  // There are no false alarms either.
+  claim if result is some(:insecure) {
+    not @intact.is_safe() or any outcome in @outcomes { not outcome.is_safe() }
+  }
+
+  if @checked < @lines.size { return none }
+  if @failed == 0 and @intact.passes() { :secure } else { :insecure }
+}
+
+pub spec fn Sweep.has_passed_everything(self) -> Bool {
+  @intact.is_safe() and every line in @lines {
+    any outcome in @outcomes {
+      outcome.grid == @intact.grid and outcome.lost == some(line) and outcome.is_safe()
+    }
+  }
+}

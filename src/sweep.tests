@@ -1,0 +1,34 @@
+import ./grid { Description }
+import ./samples { triangle, valley }
+
+fn run(description: Description, listed: [Size]) -> Sweep {
+  var sweep = Sweep(snapshot.prepare(description), Set.of(listed))
+  while sweep.next_line() is some(line) {
+    expect sweep.verdict() is none
+    sweep.record(outage.check(sweep.intact.grid, line))
+  }
+
+  sweep
+}
+
+test "a sweep is secure once its last failure has passed" {
+  sweep = run(triangle(), [0, 1, 2])
+  expect sweep.verdict() == some(:secure) and sweep.checked == 3 and sweep.failed == 0
+}
+
+test "one split makes a sweep insecure, and the rest are still checked" {
+  sweep = run(valley(), [0, 1, 4])
+  expect sweep.lines[0] == 4
+  expect sweep.verdict() == some(:insecure) and sweep.checked == 3 and sweep.failed == 1
+}
+
+test "the verdict covers only the listed failures" {
+  expect run(valley(), [0, 1, 2]).verdict() == some(:secure)
+}
+
+test "a network that's already overloaded is insecure, though losing that line would pass" {
+  var network = triangle()
+  network.lines[2].limit_mw = 50
+  sweep = run(network, [2])
+  expect sweep.verdict() == some(:insecure) and sweep.failed == 0
+}
