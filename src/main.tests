@@ -4,8 +4,8 @@ import json
 import tasks
 import server/scenarios { checkpoint, send_sigterm, wait, write_bytes }
 import ./grid { Description }
-import ./protocol { Message, Request }
-import ./samples { triangle }
+import ./protocol { Message, Request, WhatIf }
+import ./samples { triangle, valley }
 
 fn with_server(scenario: fn()) {
   scenarios.run(main, settings: ["--listen", "127.0.0.1:8090"], scenario)
@@ -21,6 +21,8 @@ fn receive(console: Str) -> Text { exchange(console, "").trim() }
 fn messages(text: Str) -> List<Message> { text.lines().map(line => json.decode<Message>(line)) }
 
 fn snapshot(description: Description) -> Text { json.encode(Request.snapshot(description)) }
+
+fn what_if(line: Str) -> Text { json.encode(Request.what_if(WhatIf { line })) }
 
 fn refusal(code: Str, message: Str) -> Text {
   json.object().put("type", "error").put("code", code).put("message", message).finish()
@@ -59,6 +61,42 @@ test "consoles that load at once each get a different snapshot number" with scen
   with_server(() => {
     numbers = simulate(only: [], () => tasks.map_index(3, i => load("console-{i}", triangle())))
     expect numbers.sorted() == [1, 2, 3]
+  })
+}
+
+test "a what-if is answered with every flow, the overloads and the stations cut off"
+    with scenarios {
+  with_server(() => {
+    _ = load("instructor", valley(59))
+    [:answer(answer)] = messages(send("a", what_if("town-farm"))) else panic("no answer")
+    expect answer.snapshot == 1 and answer.result.lost == "town-farm" and not answer.result.passed
+    expect answer.result.isolated?.stations == ["farm", "mine"]
+    expect answer.result.overloads.map(each => each.line) == ["dam-town"]
+    expect (answer.result.flows else []).map(each => each.flow_mw) == [30, 30, 60, 0, 0]
+  })
+}
+
+test "a what-if needs a snapshot, and a line of it" with scenarios {
+  with_server(() => {
+    expect send("a", what_if("dam-mill")) == refusal("no_snapshot", "send a snapshot first")
+    _ = load("a", triangle())
+    expect send("a", what_if("dam-moon")) == refusal("unknown_line", "no line is named dam-moon")
+  })
+}
+
+test "requests that are sent together are answered in order" with scenarios {
+  with_server(() => {
+    requests = [
+      snapshot(triangle(100)),
+      what_if("dam-town"),
+      snapshot(triangle(80)),
+      what_if("dam-town"),
+    ]
+    expect messages(send("a", requests.join("\n")))
+        is [:loaded(_), :answer(first), :loaded(_), :answer(second)]
+      and first.result.passed
+      and second.snapshot == 2
+      and not second.result.passed
   })
 }
 

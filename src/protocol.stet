@@ -1,21 +1,38 @@
 // What consoles and the server say to each other: one JSON object on each line.
 import json { Json }
-import ./grid { Description, Flaw, Mw }
+import ./grid { Description, Flaw, Mw, Name }
+import ./outage { Outcome }
 import ./report { Report }
 
-pub type Request = snapshot(Description)
+pub type Request = snapshot(Description) | what_if(WhatIf)
 pub Request is Json { tag = :member("type") }
 
-pub type Message = loaded(Loaded) | error(Refusal) | closing(Closing)
+pub data WhatIf { line: Name }
+
+pub type Message =
+  | loaded(Loaded)
+  | answer(Finding)
+  | superseded(Superseded)
+  | abandoned(StudyLabel)
+  | error(Refusal)
+  | closing(Closing)
+
 pub Message is Json { tag = :member("type") }
 
 pub data Loaded { snapshot: Int, tolerance_mw: Mw, result: Report }
+pub data StudyLabel { study: Int, snapshot: Int }
+pub data Finding { study: Int, snapshot: Int, result: Report }
+pub data Superseded { study: Int, snapshot: Int, by_snapshot: Int }
 pub data Refusal { code: Code, message: Text }
-pub type Code = bad_request | bad_network
+pub type Code = bad_request | bad_network | no_snapshot | unknown_line
 pub data Closing { reason: CloseReason }
 pub type CloseReason = not_json | too_long | idle | full | shutdown
 
 pub fn Message.line(self) -> Text { json.encode(self) + "\n" }
+
+pub fn loaded(snapshot: Int, intact: Outcome) -> Message {
+  :loaded(Loaded { snapshot, tolerance_mw: outage.tolerance_mw, result: report.full(intact) })
+}
 
 pub fn bad_network(flaw: Flaw) -> Refusal {
   message = match flaw {

@@ -1,15 +1,14 @@
-// Handles one console's connection.
+// Handles one console's connection. Replies go through its outbox along with its studies' results,
+// so it hears of things in the order that they happened.
 import cores
 import json
 import net
 import shared_state
 import tasks
 import server/listener
-import ./outage
-import ./protocol { CloseReason, Closing, Loaded, Message, Refusal, Request }
-import ./report
+import ./protocol { CloseReason, Closing, Message, Refusal, Request }
 import ./snapshot
-import ./state { Shared }
+import ./state { ConsoleId, Shared, State, posted_to }
 
 const max_request_size = 1 << 20
 
@@ -24,36 +23,76 @@ pub const options: listener.Options = listener.Options {
   limits: tasks.Limits { cpu: :per_slice(10s), memory: 32 * max_request_size },
 }
 
+// However the connection ends, even in a panic, its Seat is dropped, and that ends its studies.
+unique type Seat { console: ConsoleId } cleanup leave(console)
+
+fn leave(console: ConsoleId) {
+  shared_state.change(Shared, (state, _) => state.leave(console))
+}
+
 pub fn handle_connection(edit connection: listener.Connection) {
+  seat = Seat { console: shared_state.change(Shared, (state, _) => state.join()) }
+  serve_requests(edit connection, seat.console)
+}
+
+fn serve_requests(edit connection: listener.Connection, console: ConsoleId) {
   loop {
+    deliver(edit connection, console)
     connection.mark_idle()
     line = connection.read_line(max_request_size)
     if line.trim().is_empty() { continue }
     request = json.decode_strict<Request>(line) catch e {
       // The client may be speaking some other protocol, so nothing more that it says is trusted.
       if e.cause is :not_json { return connection.send(goodbye(:not_json)) }
-      connection.send(Message.error(Refusal { code: :bad_request, message: "{e}" }).line())
+      refuse(console, Refusal { code: :bad_request, message: "{e}" })
       continue
     }
 
-    connection.send(handle_request(request).line())
+    handle_request(console, request) catch Refusal(refusal) { refuse(console, refusal) }
+
+    // A what-if is answered before the next request is read, so no console can fill the queue.
+    deliver_while(edit connection, console, state => state.is_asking(console))
   }
 }
 
-fn handle_request(request: Request) -> Message {
+fn handle_request(console: ConsoleId, request: Request) {
   match request {
     :snapshot(description) => {
-      // This gives none only if the connection's task is canceled, as it is in a shutdown.
-      prepared = (cores.compute(() => snapshot.prepare(description)) catch flaw {
-        return :error(protocol.bad_network(flaw))
-      }) else fail listener.EndReason.draining
+      computed = cores.compute(() => snapshot.prepare(description)) catch flaw {
+        fail protocol.bad_network(flaw)
+      }
 
-      :loaded(Loaded {
-        snapshot: shared_state.change(Shared, (state, _) => state.load(prepared)),
-        tolerance_mw: outage.tolerance_mw,
-        result: report.full(prepared.intact),
-      })
+      prepared = computed else fail listener.EndReason.draining  // A shutdown canceled it.
+      shared_state.change(Shared, (state, tx) => state.load(edit tx, console, prepared))
     }
+    :what_if(asked) =>
+      shared_state.change(Shared, (state, tx) => state.ask(edit tx, console, asked.line))
+  }
+}
+
+fn refuse(console: ConsoleId, refusal: Refusal) {
+  shared_state.change(Shared, (state, tx) => state.post(edit tx, console, :error(refusal)))
+}
+
+fn has_messages(console: ConsoleId) -> Bool {
+  shared_state.read(Shared, state => state.has_messages(console))
+}
+
+fn deliver(edit connection: listener.Connection, console: ConsoleId) {
+  messages = shared_state.change(Shared, (state, _) => state.take_messages(console))
+  for message in messages { connection.send(message.line()) }
+}
+
+// Sends messages as they come, without taking up another request.
+fn deliver_while(
+  edit connection: listener.Connection,
+  console: ConsoleId,
+  expects_more: pure fn(State) -> Bool,
+) {
+  while shared_state.read(Shared, state => expects_more(state) or state.has_messages(console)) {
+    connection.flush()
+    _ = connection.wait_for(posted_to(console), forever, () => has_messages(console))
+    deliver(edit connection, console)
   }
 }
 

@@ -1,0 +1,75 @@
+// These tests play the worker, so that they can act between the start and the end of a job.
+import json
+import ./samples { triangle }
+
+type Room { state: State = State {}, tx: Tx = Tx.for_test() }
+
+// A room with the triangle loaded, and two consoles that have nothing to read.
+fn open_room() -> (Room, ConsoleId, ConsoleId) {
+  var room = Room {}
+  room.load()
+  ann = room.state.join()
+  bo = room.state.join()
+  (room, ann, bo)
+}
+
+fn Room.load(edit self) {
+  instructor = @state.join()
+  @state.load(edit @tx, instructor, snapshot.prepare(triangle()))
+  @state.leave(instructor)
+}
+
+fn Room.ask(edit self, console: ConsoleId) { @state.ask(edit @tx, console, "dam-town") }
+
+fn Room.job(self) -> Job { @state.next_job() else panic("there's no job") }
+
+fn Room.finish(edit self, job: Job) {
+  @state.finish_job(edit @tx, job.study, outage.check(job.grid, job.line))
+}
+
+// Takes a console's messages, as each one's type and study.
+fn Room.read(edit self, console: ConsoleId) -> List<Text> {
+  @state.take_messages(console).map(message => {
+    fields = json.parse(message.line())
+    "{fields.at("type").text()} {fields.at("study").int()}"
+  })
+}
+
+test "what-ifs are answered in the order that they came, each to its own console" {
+  var (room, ann, bo) = open_room()
+  room.ask(bo)
+  room.ask(ann)
+  room.finish(room.job())
+  expect room.read(bo) == ["answer 1"] and room.read(ann) == []
+  room.finish(room.job())
+  expect room.read(bo) == [] and room.read(ann) == ["answer 2"]
+  expect room.state.next_job() is none
+}
+
+test "a snapshot supersedes a what-if that's being checked, and one that's waiting" {
+  var (room, ann, bo) = open_room()
+  room.ask(ann)
+  room.ask(bo)
+  running = room.job()
+  room.load()
+  room.finish(running)
+  expect room.read(ann) == ["superseded 1"] and room.read(bo) == ["superseded 2"]
+  expect room.state.next_job() is none
+}
+
+test "a console's studies leave with it" {
+  var (room, ann, bo) = open_room()
+  room.ask(ann)
+  room.ask(bo)
+  running = room.job()
+  room.state.leave(ann)
+  room.finish(running)
+  expect room.job().study == 2 and room.read(bo) == []
+}
+
+test "a console is told if its job can't be done" {
+  var (room, ann, _) = open_room()
+  room.ask(ann)
+  room.state.abandon(edit room.tx, room.job().study)
+  expect room.read(ann) == ["abandoned 1"] and room.state.next_job() is none
+}

@@ -1,0 +1,24 @@
+// Checks one failure at a time, on a helper thread, and chooses afresh after each. So a new
+// what-if waits only for the check that's under way and for earlier what-ifs.
+import cores
+import shared_state
+import tasks
+import ./outage
+import ./state { Job, Shared, job_ready }
+
+pub fn run() {
+  tasks.workers(
+    max_tasks: 1,  // next_job doesn't reserve its job, so a second worker would get the same one.
+    () => job_ready.wait_for_item(() => shared_state.read(Shared, state => state.next_job())),
+    job => tasks.isolated(() => run_job(job)) catch why {
+      Log.line("study {job.study} was abandoned: {why}")
+      shared_state.change(Shared, (state, tx) => state.abandon(edit tx, job.study))
+    },
+  )
+}
+
+fn run_job(job: Job) {
+  // The server is stopping.
+  outcome = cores.compute(() => outage.check(job.grid, job.line)) else return
+  shared_state.change(Shared, (state, tx) => state.finish_job(edit tx, job.study, outcome))
+}
