@@ -7,6 +7,8 @@ import ./grid { Description }
 import ./protocol { Message, Request, WhatIf }
 import ./samples { triangle, valley }
 
+const sweep_all = `{"type":"sweep"}`
+
 fn with_server(scenario: fn()) {
   scenarios.run(main, settings: ["--listen", "127.0.0.1:8090"], scenario)
 }
@@ -97,6 +99,53 @@ test "requests that are sent together are answered in order" with scenarios {
       and first.result.passed
       and second.snapshot == 2
       and not second.result.passed
+  })
+}
+
+test "a sweep streams its results, worst first, and ends with a verdict" with scenarios {
+  with_server(() => {
+    var network = valley()
+    network.lines[1].limit_mw = 50
+    _ = load("a", network)
+    replies = messages(send("a", sweep_all))
+    results = replies.filter_map(reply => if reply is :checked(finding) {
+      some(finding.result)
+    } else {
+      none
+    })
+
+    expect replies.size == 7 and replies[0] is :started(started) and started.listed == 5
+    expect results.map(each => each.passed) == [false, false, false, true, true]
+    expect results[0].isolated?.stations == ["farm", "mine"]
+    expect results[1].isolated?.stations == ["mine"]
+    expect json.encode(replies[3])
+      == `{"type":"checked","study":1,"snapshot":1,"result":{"lost":"dam-town","passed":false,`
+        + `"overloads":[{"line":"mill-town","flow_mw":96.000000,"limit_mw":50.000000}],`
+        + `"slack_mw":6.000000}}`
+    expect json.encode(replies[6])
+      == `{"type":"verdict","study":1,"snapshot":1,`
+        + `"verdict":"insecure","checked":5,"failed":3,"intact_passed":true}`
+  })
+}
+
+test "a sweep may list its failures, and checks a repeated one once" with scenarios {
+  with_server(() => {
+    _ = load("a", valley())
+    replies = messages(send("a", `{"type":"sweep","lines":["dam-town","dam-town"]}`))
+    [:started(_), :checked(finding), :verdict(end)] = replies else panic("wrong replies")
+    expect finding.result.lost == "dam-town" and end.verdict is :secure and end.checked == 1
+  })
+}
+
+test "a sweep of nothing, or of a misspelled line, is refused and never called secure"
+    with scenarios {
+  with_server(() => {
+    expect send("a", sweep_all) == refusal("no_snapshot", "send a snapshot first")
+    _ = load("a", triangle())
+    expect send("a", `{"type":"sweep","lines":[]}`)
+      == refusal("empty_sweep", "a sweep needs at least one line")
+    expect send("a", `{"type":"sweep","lines":["dam-mill","dam-twon"]}`)
+      == refusal("unknown_line", "no line is named dam-twon")
   })
 }
 

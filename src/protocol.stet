@@ -3,15 +3,20 @@ import json { Json }
 import ./grid { Description, Flaw, Mw, Name }
 import ./outage { Outcome }
 import ./report { Report }
+import ./sweep { Verdict }
 
-pub type Request = snapshot(Description) | what_if(WhatIf)
+pub type Request = snapshot(Description) | what_if(WhatIf) | sweep(SweepRequest)
 pub Request is Json { tag = :member("type") }
 
 pub data WhatIf { line: Name }
+pub data SweepRequest { lines: List<Name>? = none }  // With no list, it covers every line.
 
 pub type Message =
   | loaded(Loaded)
   | answer(Finding)
+  | started(Started)
+  | checked(Finding)
+  | verdict(Conclusion)
   | superseded(Superseded)
   | abandoned(StudyLabel)
   | error(Refusal)
@@ -22,9 +27,28 @@ pub Message is Json { tag = :member("type") }
 pub data Loaded { snapshot: Int, tolerance_mw: Mw, result: Report }
 pub data StudyLabel { study: Int, snapshot: Int }
 pub data Finding { study: Int, snapshot: Int, result: Report }
+pub data Started { study: Int, snapshot: Int, listed: Size }
+
+pub data Conclusion {
+  study: Int,
+  snapshot: Int,
+  verdict: Verdict,
+  checked: Size,
+  failed: Size,
+  intact_passed: Bool,
+}
+
 pub data Superseded { study: Int, snapshot: Int, by_snapshot: Int }
 pub data Refusal { code: Code, message: Text }
-pub type Code = bad_request | bad_network | no_snapshot | unknown_line
+
+pub type Code =
+  | bad_request
+  | bad_network
+  | no_snapshot
+  | unknown_line
+  | empty_sweep
+  | too_many_sweeps
+
 pub data Closing { reason: CloseReason }
 pub type CloseReason = not_json | too_long | idle | full | shutdown
 

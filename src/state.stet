@@ -2,24 +2,25 @@
 // or panics, the state stays as it was and the other consoles carry on.
 import shared_state { SharedState, Table, Tx, Visitor }
 import tasks
-import ./grid { Grid }
+import ./grid { Grid, Name }
 import ./outage { Outcome }
-import ./protocol { Finding, Message, Refusal, StudyLabel, Superseded }
-import ./report
+import ./protocol { Message, Refusal, Started, StudyLabel, Superseded }
 import ./snapshot { Snapshot }
+import ./study { ConsoleId, Job, Progress, Study, Work }
+import ./sweep { Sweep }
+
+const max_sweeps_per_console = 8
+
+// A console's sweeps pause while this many messages are waiting for it. So a slow console loses
+// nothing and holds little memory, and its answers don't queue behind a whole sweep's results.
+const max_backlog = 4
 
 pub const job_ready = tasks.Notify.new()
 const message_posted = tasks.Notify.new()
 
 pub shared port Shared = SharedState<State>
 
-pub type ConsoleId = distinct Int
 pub type Outbox = List<Frozen<Message>>
-
-data Study { id: Int, console: ConsoleId, snapshot_number: Int, grid: Frozen<Grid>, line: Size }
-
-// One failure for the worker to check.
-pub data Job { study: Int, grid: Frozen<Grid>, line: Size }
 
 pub type State {
   snapshot: Snapshot? = none,
@@ -59,7 +60,8 @@ pub fn State.post(edit self, edit tx: Tx, console: ConsoleId, take message: Mess
 
 pub fn State.has_messages(self, console: ConsoleId) -> Bool { not @outboxes.at(console).is_empty() }
 
-pub fn State.take_messages(edit self, console: ConsoleId) -> Outbox {
+pub fn State.take_messages(edit self, edit tx: Tx, console: ConsoleId) -> Outbox {
+  tx.wake_all(job_ready)  // The console's sweeps may have been paused.
   replace(edit @outboxes.at_to_edit(console), [])
 }
 
@@ -87,18 +89,53 @@ pub fn State.load(edit self, edit tx: Tx, console: ConsoleId, snapshot: Snapshot
 
 pub fn State.ask(edit self, edit tx: Tx, console: ConsoleId, line_name: Str) fails Refusal {
   grid = @current_snapshot().intact.grid
-  line = find_line(grid, line_name)
+  _ = @add_study(edit tx, console, :what_if(grid, find_line(grid, line_name)))
+}
+
+pub fn State.start_sweep(edit self, edit tx: Tx, console: ConsoleId, names: List<Name>?)
+    fails Refusal {
+  snapshot = @current_snapshot()
+  if @studies.count(study => study.console == console and not study.is_what_if())
+      >= max_sweeps_per_console {
+    fail Refusal {
+      code: :too_many_sweeps,
+      message: "a console may run {max_sweeps_per_console} sweeps at once",
+    }
+  }
+
+  listed = listed_lines(snapshot.intact.grid, names)
+  if listed.is_empty() {
+    fail Refusal { code: :empty_sweep, message: "a sweep needs at least one line" }
+  }
+
+  study = @add_study(edit tx, console, :sweep(Sweep(snapshot, listed)))
+  @post(edit tx, console, :started(Started {
+    study,
+    snapshot: @snapshot_number,
+    listed: listed.size,
+  }))
+}
+
+fn State.add_study(edit self, edit tx: Tx, console: ConsoleId, take work: Work) -> Int {
   @last_study += 1
-  @studies.push(Study { id: @last_study, console, snapshot_number: @snapshot_number, grid, line })
+  @studies.push(Study { id: @last_study, console, snapshot_number: @snapshot_number, work })
   tx.wake_all(job_ready)
+  @last_study
 }
 
 pub fn State.is_asking(self, console: ConsoleId) -> Bool {
-  @studies.any(study => study.console == console)
+  @studies.any(study => study.console == console and study.is_what_if())
 }
 
 fn State.current_snapshot(self) -> Snapshot {
   @snapshot else fail Refusal { code: :no_snapshot, message: "send a snapshot first" }
+}
+
+fn listed_lines(grid: Grid, names: List<Name>?) -> Set<Size> {
+  given = names else return Set.of(List.filled_by(grid.lines.size, line => Size(line)))
+
+  // Dropping repeats first bounds the searching, however long the list is.
+  Set.of(Set.of(given).map(name => find_line(grid, name)))
 }
 
 fn find_line(grid: Grid, name: Str) -> Size {
@@ -110,17 +147,27 @@ fn find_line(grid: Grid, name: Str) -> Size {
 
 // A study keeps its place while its job runs, so that a new snapshot still finds it.
 pub fn State.next_job(self) -> Job? {
-  study = try @studies.first()
-  Job { study: study.id, grid: study.grid, line: study.line }
+  // The oldest what-if goes ahead of every sweep.
+  claim if @studies.first_where(study => study.work is :what_if(_, _)) is some(oldest) {
+    result is some(job) and job.study == oldest.id
+  }
+
+  chosen = @studies.first_where(study => study.is_what_if())
+    else @studies.first_where(study => @outboxes.at(study.console).size < max_backlog)
+  chosen?.next_job()
 }
 
 pub fn State.finish_job(edit self, edit tx: Tx, id: Int, outcome: Outcome) {
   // A result that comes in after its study has ended is told to nobody.
   claim if not (old @studies).any(study => study.id == id) { identical(self, old self) }
 
-  study = @remove_study(id) else return
-  answer = Finding { study: id, snapshot: study.snapshot_number, result: report.full(outcome) }
-  @post(edit tx, study.console, :answer(answer))
+  var study = @remove_study(id) else return
+  Progress { update, last } = study.record(outcome)
+  if update is some(finding) { @post(edit tx, study.console, :checked(finding)) }
+  match last {
+    some(message) => @post(edit tx, study.console, message)
+    none => @studies.push(study)  // It goes to the back, so sweeps take turns.
+  }
 }
 
 // Ends a study whose job couldn't be done.

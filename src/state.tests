@@ -21,6 +21,8 @@ fn Room.load(edit self) {
 
 fn Room.ask(edit self, console: ConsoleId) { @state.ask(edit @tx, console, "dam-town") }
 
+fn Room.sweep(edit self, console: ConsoleId) { @state.start_sweep(edit @tx, console, none) }
+
 fn Room.job(self) -> Job { @state.next_job() else panic("there's no job") }
 
 fn Room.finish(edit self, job: Job) {
@@ -29,7 +31,7 @@ fn Room.finish(edit self, job: Job) {
 
 // Takes a console's messages, as each one's type and study.
 fn Room.read(edit self, console: ConsoleId) -> List<Text> {
-  @state.take_messages(console).map(message => {
+  @state.take_messages(edit @tx, console).map(message => {
     fields = json.parse(message.line())
     "{fields.at("type").text()} {fields.at("study").int()}"
   })
@@ -72,4 +74,55 @@ test "a console is told if its job can't be done" {
   room.ask(ann)
   room.state.abandon(edit room.tx, room.job().study)
   expect room.read(ann) == ["abandoned 1"] and room.state.next_job() is none
+}
+
+// Does this many jobs, and returns whose they were.
+fn Room.work(edit self, jobs: Size) -> List<Int> {
+  var studies = List<Int>()
+  for _ in 0..jobs {
+    job = @job()
+    studies.push(job.study)
+    @finish(job)
+  }
+
+  studies
+}
+
+test "sweeps take turns, and a what-if overtakes them all" {
+  var (room, ann, bo) = open_room()
+  room.sweep(ann)
+  room.sweep(bo)
+  expect room.work(3) == [1, 2, 1]
+  room.ask(ann)
+  expect room.work(3) == [3, 2, 2]
+  expect room.read(ann) == ["started 1", "checked 1", "checked 1", "answer 3"]
+}
+
+test "a sweep whose last check is under way is superseded, and gives no verdict" {
+  var (room, ann, _) = open_room()
+  room.sweep(ann)
+  _ = room.work(2)
+  running = room.job()
+  room.load()
+  room.sweep(ann)
+  room.finish(running)
+  expect room.read(ann) == ["started 1", "checked 1", "checked 1", "superseded 1", "started 2"]
+}
+
+test "unread messages pause a console's sweeps, but not its what-ifs" {
+  var (room, ann, _) = open_room()
+  for _ in 0..4 { room.sweep(ann) }
+  expect room.state.next_job() is none
+  room.ask(ann)
+  expect room.work(1) == [5]
+  _ = room.read(ann)
+  expect room.work(1) == [1]
+}
+
+test "a console may run eight sweeps, and can still ask a what-if" {
+  var (room, ann, bo) = open_room()
+  for _ in 0..8 { room.sweep(ann) }
+  expect room.sweep(ann) fails Refusal { code: :too_many_sweeps, .. }
+  room.ask(ann)
+  room.sweep(bo)
 }

@@ -8,7 +8,8 @@ import tasks
 import server/listener
 import ./protocol { CloseReason, Closing, Message, Refusal, Request }
 import ./snapshot
-import ./state { ConsoleId, Shared, State, posted_to }
+import ./state { Shared, State, posted_to }
+import ./study { ConsoleId }
 
 const max_request_size = 1 << 20
 
@@ -39,7 +40,11 @@ fn serve_requests(edit connection: listener.Connection, console: ConsoleId) {
   loop {
     deliver(edit connection, console)
     connection.mark_idle()
-    line = connection.read_line(max_request_size)
+    line = connection.read_line_or(
+      max_request_size,
+      posted_to(console),
+      () => has_messages(console),
+    ) else continue
     if line.trim().is_empty() { continue }
     request = json.decode_strict<Request>(line) catch e {
       // The client may be speaking some other protocol, so nothing more that it says is trusted.
@@ -67,6 +72,8 @@ fn handle_request(console: ConsoleId, request: Request) {
     }
     :what_if(asked) =>
       shared_state.change(Shared, (state, tx) => state.ask(edit tx, console, asked.line))
+    :sweep(asked) =>
+      shared_state.change(Shared, (state, tx) => state.start_sweep(edit tx, console, asked.lines))
   }
 }
 
@@ -79,7 +86,7 @@ fn has_messages(console: ConsoleId) -> Bool {
 }
 
 fn deliver(edit connection: listener.Connection, console: ConsoleId) {
-  messages = shared_state.change(Shared, (state, _) => state.take_messages(console))
+  messages = shared_state.change(Shared, (state, tx) => state.take_messages(edit tx, console))
   for message in messages { connection.send(message.line()) }
 }
 

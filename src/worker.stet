@@ -4,7 +4,8 @@ import cores
 import shared_state
 import tasks
 import ./outage
-import ./state { Job, Shared, job_ready }
+import ./state { Shared, job_ready }
+import ./study { Job }
 
 pub fn run() {
   tasks.workers(
