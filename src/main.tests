@@ -199,3 +199,79 @@ test "a shutdown doesn't wait for an idle console" with scenarios {
     expect receive("a") == `{"type":"closing","reason":"shutdown"}`
   })
 }
+
+// ---- Sweeps that are under way
+// Work takes no time in a scene. So these tests hold a sweep up by leaving its results unread.
+
+// A ring whose every failure overloads nearly every line, so that its results fill a connection.
+fn congested_ring() -> Description {
+  Description {
+    slack: "0",
+    stations: List.filled_by(100, i => grid.Station { name: "{i}", demand_mw: 10 }),
+    lines: List.filled_by(100, i => samples.line("{i}-{(i + 1) % 100}", 1.0, 1)),
+  }
+}
+
+// Returns the little that was read.
+fn start_long_sweep(console: Str) -> Text {
+  start = write_bytes(console, "{sweep_all}\n", 0s)
+  wait(1s)
+  start.bytes().utf8_lossy()
+}
+
+test "a what-if overtakes the sweep of a console that's behind with its reading" with scenarios {
+  with_server(() => {
+    _ = load("a", congested_ring())
+    start = start_long_sweep("a")
+    expect messages(send("b", what_if("0-1"))) is [:answer(_)]
+
+    replies = messages(start + send("a", what_if("0-1")))
+    expect replies.find_where(reply => reply is :answer(_)) is some(at) and at < 40
+    expect replies.size == 103 and replies.last() is some(:verdict(end)) and end.failed == 100
+  })
+}
+
+test "another console's snapshot supersedes a sweep, but one that's refused doesn't"
+    with scenarios {
+  with_server(() => {
+    _ = load("a", congested_ring())
+    start = start_long_sweep("a")
+    slack = each("dam", "moon")
+    _ = send("b", snapshot(Description { ..triangle(), slack }))
+    text = start + receive("a")
+    is_superseded = text.ends_with(`{"type":"superseded","study":1,"snapshot":1,"by_snapshot":2}`)
+    expect is_superseded == (slack == "dam") and text.contains("verdict") != is_superseded
+  })
+}
+
+test "the server carries on when a console leaves in the middle of a sweep" with scenarios {
+  with_server(() => {
+    _ = load("a", congested_ring())
+    _ = start_long_sweep("a")
+    scenarios.close("a")
+    expect load("b", triangle()) == 2
+    expect messages(send("b", sweep_all)).last() is some(:verdict(end)) and end.verdict is :secure
+  })
+}
+
+test "studies that race a snapshot end once, with the truth about their own network"
+    with scenarios {
+  with_server(() => {
+    _ = load("instructor", triangle(100))
+    requests = [sweep_all, what_if("dam-town"), snapshot(triangle(80)), sweep_all]
+    replies = simulate(only: [], () => tasks.map_index(4, i => send("console-{i}", requests[i])))
+    for reply in replies {
+      var heard = messages(reply)
+      match heard.pop() {
+        some(:loaded(loaded)) => expect loaded.snapshot == 2
+        some(:answer(answer)) => expect answer.result.passed == (answer.snapshot == 1)
+        some(:verdict(end)) =>
+          expect heard.size == 4 and (end.verdict is :secure) == (end.snapshot == 1)
+        some(:superseded(notice)) => expect notice.snapshot == 1 and notice.by_snapshot == 2
+        else => panic("a request wasn't finished")
+      }
+
+      expect heard.all(earlier => earlier is :started(_) | :checked(_))
+    }
+  })
+}
