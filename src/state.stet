@@ -123,6 +123,10 @@ fn State.add_study(edit self, edit tx: Tx, console: ConsoleId, take work: Work) 
   @last_study
 }
 
+pub fn State.has_studies(self, console: ConsoleId) -> Bool {
+  @studies.any(study => study.console == console)
+}
+
 pub fn State.is_asking(self, console: ConsoleId) -> Bool {
   @studies.any(study => study.console == console and study.is_what_if())
 }

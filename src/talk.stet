@@ -33,7 +33,11 @@ fn leave(console: ConsoleId) {
 
 pub fn handle_connection(edit connection: listener.Connection) {
   seat = Seat { console: shared_state.change(Shared, (state, _) => state.join()) }
-  serve_requests(edit connection, seat.console)
+  console = seat.console
+  serve_requests(edit connection, console) catch :closed {
+    // The console may have closed only its sending side. If it has gone, a send will fail.
+    deliver_while(edit connection, console, state => state.has_studies(console))
+  }
 }
 
 fn serve_requests(edit connection: listener.Connection, console: ConsoleId) {

@@ -1,9 +1,108 @@
-// Tries the built server, for what a simulation can't show: real sockets, sizes and speed.
-// It's given the program's path in PROGRAM and a free port in PORT.
+// Tries the built server, for what a simulation can't show: real sockets, the largest network, and
+// studies that take real time. It's given the program's path in PROGRAM and a free port in PORT.
 import exec
+import json
 import net
 import settings
+import streams
 import unix
+
+const sweep_all = `{"type":"sweep"}`
+
+type Client { socket: net.Conn, lines: streams.LineReader }
+
+fn Client.new(port: net.Port) -> Client {
+  Client {
+    socket: net.connect("127.0.0.1", port),
+    lines: streams.LineReader.new_fail_fast(1 << 20),
+  }
+}
+
+fn Client.send(self, request: Str) { @socket.add("{request}\n") }
+
+// Returns the next message that isn't one of a sweep's results, which has to be of this type.
+fn Client.receive(edit self, kind: Str) -> Text {
+  while @socket.next_line(edit @lines) {
+    line = @lines.line().utf8_lossy()
+    if line.starts_with(`{"type":"checked"`) { continue }
+    if json.parse(line).at("type").text() == kind { return line }
+    panic("wanted {kind}, but got {line.first_bytes(200)}")
+  }
+
+  panic("wanted {kind}, but the server closed the connection")
+}
+
+fn long_name(number: Int) -> Text { number.zero_pad(64) }
+
+// Two rings that visit 500 stations in different orders, so that every station is near every other.
+fn largest_snapshot() -> Text {
+  stations = List.filled_by(500, i => `{"name":"` + long_name(i) + `","demand_mw":1000}`)
+  lines = List.filled_by(1000, i => {
+    to = if i < 500 { i + 1 } else { 37 * i + 11 }
+    json.object()
+      .put("name", long_name(i))
+      .put("from", long_name(i % 500))
+      .put("to", long_name(to % 500))
+      .put("reactance", 1 + i % 7)
+      .put("limit_mw", 1_000_000)
+      .finish()
+  })
+
+  `{"type":"snapshot","slack":"`
+    + long_name(0)
+    + `","stations":[`
+    + stations.join(",")
+    + `],"lines":[`
+    + lines.join(",")
+    + "]}"
+}
+
+fn what_if(line: Int) -> Text {
+  json.object().put("type", "what_if").put("line", long_name(line)).finish()
+}
+
+// Each of 100 consoles starts all the sweeps that it may, and still gets an answer ahead of them.
+fn try_full_room(port: net.Port) {
+  var clients = List.filled_by(100, _ => Client(port))
+  clients[0].send(largest_snapshot().pad_end(1 << 20))
+  _ = clients[0].receive("loaded")
+  for edit client in clients {
+    for _ in 0..8 { client.send(sweep_all) }
+    for _ in 0..8 { _ = client.receive("started") }
+  }
+
+  for at, client in clients { client.send(what_if(at)) }
+  for edit client in clients { _ = client.receive("answer") }
+
+  clients[0].send(largest_snapshot())
+  for edit client in clients {
+    for _ in 0..8 { _ = client.receive("superseded") }
+  }
+
+  // Waiting for the server to close each connection leaves it empty for the next check.
+  for edit client in clients {
+    Net.shutdown(client.socket)
+    while client.socket.next_line(edit client.lines) {}
+  }
+}
+
+// A console that has closed its sending side, as a pipe into netcat does, hears its sweep out.
+fn try_whole_sweep(port: net.Port) {
+  var client = Client(port)
+  client.send(sweep_all)
+  Net.shutdown(client.socket)
+  _ = client.receive("started")
+  verdict = client.receive("verdict")
+  if not verdict.contains(`"verdict":"secure","checked":1000,`) {
+    panic("wrong verdict: {verdict}")
+  }
+}
+
+fn try_long_request(port: net.Port) {
+  var client = Client(port)
+  client.send(sweep_all.pad_end((1 << 20) + 1))
+  if not client.receive("closing").contains("too_long") { panic("wrong reason for closing") }
+}
 
 fn main() {
   program = Env.get("PROGRAM") else panic("PROGRAM isn't set")
@@ -13,9 +112,9 @@ fn main() {
     else panic("the server didn't start")
   if Exec.stream(server, :output)?.next() is none { panic("the server didn't start") }
 
-  client = net.connect("127.0.0.1", port)
-  client.add(`{"type":"snapshot","slack":"a","stations":[{"name":"a"}],"lines":[]}` + "\n")
-  if not (client.next() else []).contains("loaded") { panic("the snapshot wasn't loaded") }
+  try_full_room(port)
+  try_whole_sweep(port)
+  try_long_request(port)
 
   // On Windows, :term is a kill.
   stopped = exec.stop(server, :term, 10s)
