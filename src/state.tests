@@ -126,3 +126,35 @@ test "a console may run eight sweeps, and can still ask a what-if" {
   room.ask(ann)
   room.sweep(bo)
 }
+
+type Step = ask | sweep | load | start_job | finish_job | catch_up
+
+test "whatever happens in between, each study ends once and then says nothing" (steps: List<Step>) {
+  var (room, ann, _) = open_room()
+  var running: Job? = none, heard = List<Text>()
+  for step in steps {
+    match step {
+      :ask => room.ask(ann)
+      :sweep => room.sweep(ann) catch Refusal { code: :too_many_sweeps, .. } {}
+      :load => room.load()
+      :start_job => if running is none { running = room.state.next_job() }
+      :finish_job => if running.take() is some(job) { room.finish(job) }
+      :catch_up => heard.append(room.read(ann))
+    }
+  }
+
+  room.load()
+  if running is some(job) { room.finish(job) }
+  heard.append(room.read(ann))
+  for study in 1..=room.state.last_study {
+    story = heard.filter_map(message => message.strip_suffix(" {study}").map(kind => Text(kind)))
+    expect [
+      "answer",
+      "superseded",
+      "started superseded",
+      "started checked superseded",
+      "started checked checked superseded",
+      "started checked checked checked verdict",
+    ].has(story.join(" "))
+  }
+}
