@@ -22,3 +22,21 @@ SPEC.md leaves these open. Each is followed by what the server does today.
 5. Once a new snapshot is loaded, my unfinished studies end as superseded, and say nothing more.
 6. My what-if goes ahead of every sweep's remaining work.
 7. A sweep checks likely trouble first.
+
+## Other rules
+- Flows are rounded to the watt before they're compared with limits. A line may carry exactly its
+  limit, and a limit of 0 means that it may carry nothing.
+- Lines may run in parallel, but not from a station to itself. Names are compared byte for byte.
+- A field that the protocol doesn't have is an error, so a misspelled demand isn't taken for 0.
+- A sweep checks a repeated line once, and goes on to its end after a failure has failed.
+- The order of a sweep is less reliable where reactances differ by many powers of ten. Its results
+  aren't affected.
+- Sweeps take turns, one failure at a time. An unbroken stream of what-ifs holds them all up.
+- Even a snapshot that's the same as the last supersedes unfinished studies. Results from before it
+  are still delivered, ahead of the `superseded`, and carry their own snapshot's number.
+- A console's next request is read only once its what-if has been answered or superseded.
+- A console that falls behind with its reading has its sweeps paused, and loses no results. It's
+  dropped if it then reads nothing for a minute.
+- A console is also dropped if it sends nothing for an hour, or takes a minute over one request.
+- A console that disconnects loses its studies, and the snapshot stays. One that closes only its
+  sending side hears its sweeps out, but a last request with no newline is ignored.

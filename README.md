@@ -1,3 +1,100 @@
 # Next Line Failure Studies
 
-A grid study server for control room trainees. A console sends it a network over TCP, as one line of JSON.
+A grid study server for control room trainees. A console sends it a network over TCP, and asks what
+the loss of any one line would do. A **sweep** tests many lines in the background, likely trouble
+first, and streams the overloads and isolated areas that it finds. A **what-if** tests one line, and
+overtakes every sweep. All consoles share one network, and a new **snapshot** of it supersedes every
+unfinished study. Flows come from the linear (DC) model, where they divide according to reactance.
+
+## Running it
+
+    stet build
+    tmp/main --listen 127.0.0.1:7400
+
+It saves nothing and has no sign-in, so listen only where you trust every caller.
+
+Here a dam feeds a town over a ring with one weak line, and a farm hangs off the town. In bash:
+
+```bash
+exec 3<>/dev/tcp/127.0.0.1/7400
+{ tr -d '\n' <<'END'; echo; } >&3
+{"type": "snapshot", "slack": "dam",
+ "stations": [
+  {"name": "dam", "generation_mw": 96}, {"name": "mill"},
+  {"name": "town", "demand_mw": 90}, {"name": "farm", "demand_mw": 6}],
+ "lines": [
+  {"name": "dam-mill", "from": "dam", "to": "mill", "reactance": 0.1, "limit_mw": 100},
+  {"name": "mill-town", "from": "mill", "to": "town", "reactance": 0.1, "limit_mw": 50},
+  {"name": "dam-town", "from": "dam", "to": "town", "reactance": 0.1, "limit_mw": 100},
+  {"name": "town-farm", "from": "town", "to": "farm", "reactance": 0.2, "limit_mw": 10}]}
+END
+echo '{"type": "sweep"}' >&3
+head -n 7 <&3
+```
+
+After the `loaded` line, which has the intact network's flows, that prints:
+
+```json
+{"type":"started","study":1,"snapshot":1,"listed":4}
+{"type":"checked","study":1,"snapshot":1,"result":{"lost":"town-farm","passed":false,"overloads":[],"isolated":{"stations":["farm"],"generation_mw":0.000000,"demand_mw":6.000000},"slack_mw":-6.000000}}
+{"type":"checked","study":1,"snapshot":1,"result":{"lost":"dam-town","passed":false,"overloads":[{"line":"mill-town","flow_mw":96.000000,"limit_mw":50.000000}],"slack_mw":0.000000}}
+{"type":"checked","study":1,"snapshot":1,"result":{"lost":"dam-mill","passed":true,"overloads":[],"slack_mw":0.000000}}
+{"type":"checked","study":1,"snapshot":1,"result":{"lost":"mill-town","passed":true,"overloads":[],"slack_mw":0.000000}}
+{"type":"verdict","study":1,"snapshot":1,"verdict":"insecure","checked":4,"failed":2,"intact_passed":true}
+```
+
+## Protocol
+
+Each message is a JSON object on a line of its own, with a `type`. Every request gets one reply, in
+order, and a sweep's messages may come between replies.
+
+| Request | Its fields | Reply |
+|-|-|-|
+| `snapshot` | `slack`, `stations` and `lines`, as above | `loaded`, with the snapshot's number, `tolerance_mw` and the intact network's `result` |
+| `what_if` | `line`, the name of the one to lose | `answer`, with a `result` |
+| `sweep` | `lines`, a list of names. Leave it out to test every line | `started`. Then comes a `checked` for each line, and a `verdict` of `secure` or `insecure` |
+
+| The server may also send | When |
+|-|-|
+| `superseded` | A new snapshot, `by_snapshot`, ended this `study`. It takes the place of an `answer` or a `verdict` |
+| `abandoned` | A fault in the server ended this `study`. It takes their place too |
+| `error` | A request was refused, and changed nothing. It has a `message`, and a `code`: `bad_request`, `bad_network`, `no_snapshot`, `unknown_line`, `empty_sweep` or `too_many_sweeps` |
+| `closing` | The connection is ending. The `reason` is `not_json`, `too_long`, `idle`, `full` or `shutdown` |
+
+| A `result` has | Meaning |
+|-|-|
+| `lost` | The line that failed, unless the network is intact |
+| `passed` | No station is cut off, and no line is over its limit |
+| `overloads` | The lines over their limits. A positive `flow_mw` runs from the line's `from` to its `to` |
+| `isolated` | After a split, the stations with no route to the slack station, and their total generation and demand |
+| `slack_mw` | What the slack station generates beyond its `generation_mw`, to match the connected demand |
+| `flows` | Every line's flow. A sweep leaves this out |
+
+A sweep starts with the lines whose loss splits the network, by the demand that's cut off. The rest
+follow by an estimate of how many MW over its limit the worst line would go.
+
+**Limits.** A network has up to 500 stations and 1,000 lines, and has to be connected. Names have 1
+to 64 bytes. Powers and limits are 0 to 1,000,000 MW, with up to six decimal places. Reactances are
+0.000001 to 1,000,000, in any one unit. A request is at most 1 MiB. There can be 100 consoles, each
+with 8 sweeps. On the largest network, a what-if took about 10 ms and a whole sweep 6 seconds.
+
+## What's proved, checked and tested
+
+Proved, for every input:
+- A sweep's verdict is secure only if each of its lines has a passing result for that very network,
+  and the intact network passes too. Putting the lines in order drops none.
+- A result passes exactly when every station has a route to the slack station, and every flow that
+  was worked out is within its line's limit.
+- A result names exactly the stations with no such route. Nothing flows among them or on the lost line.
+- Loading a snapshot leaves no older study running, and a result for a study that has ended is dropped.
+- While any what-if is waiting, the oldest one is the next job chosen.
+
+Checked on every call, in exact arithmetic: flows balance at each connected station to within
+**0.001 MW**. It's proved that no result can be made without passing that check. If one ever failed
+it, the study would be `abandoned`, or for a snapshot the connection would be dropped.
+
+Only tested:
+- That flows divide according to reactance, against a separate model based on Kirchhoff's theorem.
+- That likely trouble comes first.
+- Reading requests, finding lines and stations by name, and copying flows and overloads into messages.
+- That messages, including `superseded`, reach the right console once and in order.

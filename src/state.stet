@@ -22,6 +22,8 @@ pub shared port Shared = SharedState<State>
 
 pub type Outbox = List<Frozen<Message>>
 
+// Each change copies `studies`. That's cheap beside a job, since a console has at most nine and
+// their networks are shared.
 pub type State {
   snapshot: Snapshot? = none,
   snapshot_number: Int = 0,

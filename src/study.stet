@@ -39,6 +39,7 @@ pub fn Study.record(edit self, outcome: Outcome) -> Progress {
       last: :answer(Finding { study, snapshot, result: report.full(outcome) }),
     }
     :sweep(sweep) => {
+      // allow(slow-guard): comparing two networks costs far less than solving one.
       sweep.record(outcome)
       update = Finding { study, snapshot, result: report.brief(outcome) }
       verdict = sweep.verdict() else return Progress { update }
