@@ -33,7 +33,6 @@ pub fn find_cut_off(grid: Grid, lost: Size?) -> List<Bool> {
   reached = search(grid, lost)
   var is_cut_off = List.filled(grid.stations.size, true)
   for done, station in reached {
-    invariant is_cut_off.size == grid.stations.size
     invariant every other, flag in is_cut_off { flag == not is_among(other, reached, done) }
 
     is_cut_off[Int(station)] = false

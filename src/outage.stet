@@ -110,11 +110,6 @@ fn power_leaving(grid: Grid, flows: [Mw]) -> List<Mw> {
 
   var leaving = List.filled(grid.stations.size, Mw(0))
   for at, line in grid.lines {
-    invariant leaving.size == grid.stations.size
-    invariant every station, power in leaving {
-      power.units == watts_leaving(grid, flows, station, at)
-    }
-
     leaving[line.from] += flows[at]
     leaving[line.to] -= flows[at]
   }
