@@ -22,9 +22,46 @@ pub Description is Json
 // Inside the server, stations and lines go by their positions in the Grid.
 pub data Line { name: Name, from: Size, to: Size, reactance: Reactance, limit_mw: Power }
 
-pub data Grid { stations: List<Station>, lines: List<Line>, slack: Size }
+pub type Grid {
+  pub readonly stations: List<Station>,
+  pub readonly lines: List<Line>,
+  pub readonly slack: Size,
+}
   where slack < stations.size
     and every line in lines { line.from < stations.size and line.to < stations.size }
+  // A name stands for just one station, or just one line.
+  claim @stations.all_distinct(station => station.name)
+  claim @lines.all_distinct(line => line.name)
+
+// It has the described stations and lines, in their order, joined as they were described.
+pub spec fn Grid.matches(self, description: Description) -> Bool {
+  @stations == description.stations
+    and @stations[@slack].name == description.slack
+    and @lines.size == description.lines.size
+    and every at, line in @lines {
+      described = description.lines[at]
+      line.name == described.name
+        and @stations[line.from].name == described.from
+        and @stations[line.to].name == described.to
+        and identical(line.reactance, described.reactance)
+        and line.limit_mw == described.limit_mw
+    }
+}
+
+pub spec fn Description.is_well_formed(self) -> Bool {
+  @stations.size <= 500
+    and @lines.size <= 1_000
+    and @stations.all_distinct(station => station.name)
+    and @lines.all_distinct(line => line.name)
+    and @has_station(@slack)
+    and every line in @lines {
+      line.from != line.to and @has_station(line.from) and @has_station(line.to)
+    }
+}
+
+spec fn Description.has_station(self, name: Str) -> Bool {
+  any station in @stations { station.name == name }
+}
 
 pub type Flaw =
   | too_large
@@ -35,17 +72,39 @@ pub type Flaw =
   | not_connected(station: Text)
 
 pub fn build(description: Description) -> Grid fails Flaw {
+  claim succeeds == description.is_well_formed()
+  claim if succeeds { result.matches(description) }
+
   Description { slack, stations, lines } = description
   if stations.size > max_stations or lines.size > max_lines { fail Flaw.too_large }
 
   var positions = Map<Text, Size>()
   for at, station in stations {
+    invariant every name, i in positions { i < at and stations[i].name == name }
+    invariant every i in 0..at { positions.get(stations[i].name) == some(i) }
+
     if positions.has(station.name) { fail Flaw.repeated_station(station.name) }
     positions[station.name] = at
   }
 
   var names = Set<Text>(), resolved = List<Line>()
-  for line in lines {
+  for at, line in lines {
+    invariant resolved.size == at
+    invariant every name in names {
+      any i in 0..at { lines[i].name == name }
+    }
+
+    invariant every i in 0..at { names.has(lines[i].name) }
+    invariant lines[..at].all_distinct(each => each.name)
+    invariant every i in 0..at { lines[i].from != lines[i].to }
+    invariant every i, done in resolved {
+      done.name == lines[i].name
+        and positions.get(lines[i].from) == some(done.from)
+        and positions.get(lines[i].to) == some(done.to)
+        and identical(done.reactance, lines[i].reactance)
+        and done.limit_mw == lines[i].limit_mw
+    }
+
     if not names.add(line.name) { fail Flaw.repeated_line(line.name) }
     if line.from == line.to { fail Flaw.loops_back(line.name) }
     resolved.push(Line {

@@ -7,10 +7,13 @@ pub type Snapshot {
   pub readonly intact: Frozen<Outcome>,
   pub readonly worst_first: Frozen<List<Size>>,
 }
-  claim @intact.lost is none
+  claim @intact.lost is none and not @intact.is_cut_off.has(true)
   claim every line in 0..@intact.grid.lines.size { @worst_first.has(line) }
 
 pub fn prepare(description: Description) -> Snapshot fails Flaw {
+  claim if succeeds { result.intact.grid.matches(description) }
+  claim if description.is_well_formed() { succeeds or fails :not_connected(_) }
+
   intact = Frozen.of(outage.check(Frozen.of(grid.build(description)), none))
   if intact.stations_cut_off() is [station, ..] { fail Flaw.not_connected(station.name) }
   Snapshot { intact, worst_first: Frozen.of(ranking.worst_first(intact)) }
