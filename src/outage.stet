@@ -25,17 +25,20 @@ pub type Outcome {
     if @lost == some(at) or @is_cut_off[line.from] or @is_cut_off[line.to] { @flows[at] == 0 }
   }
 
-  // Every other station balances to within 1,000 watts.
+  // Every other station balances.
   claim every station, is_cut_off in @is_cut_off {
-    is_cut_off or -1_000 <= watts_left_over(@grid, @flows, @slack_mw, station) <= 1_000
+    is_cut_off or balances(@grid, @flows, @slack_mw, station)
   }
 
-spec fn watts_left_over(grid: Grid, flows: [Mw], slack_mw: Mw, at: Int) -> Int {
+// What comes into a station is within 1,000 watts of what goes out.
+pub spec fn balances(grid: Grid, flows: [Mw], slack_mw: Mw, at: Int) -> Bool {
   require 0 <= at < grid.stations.size
 
   station = grid.stations[at]
   generated = station.generation_mw.units + (if at == grid.slack { slack_mw.units } else { 0 })
-  generated - station.demand_mw.units - watts_leaving(grid, flows, at, flows.size)
+  -1_000
+    <= generated - station.demand_mw.units - watts_leaving(grid, flows, at, flows.size)
+    <= 1_000
 }
 
 // What the first `count` lines carry away from a station, less what they bring to it.
@@ -123,6 +126,8 @@ pub fn Outcome.stations_cut_off(self) -> List<Station> {
     any at, station in @grid.stations { station == found and @is_cut_off[at] }
   }
 
+  claim result.all_distinct(station => station.name)
+
   var stations = List<Station>()
   for at, station in @grid.stations {
     if @is_cut_off[at] { stations.push(station) }
@@ -134,6 +139,7 @@ pub fn Outcome.stations_cut_off(self) -> List<Station> {
 // The lines that carry more than their limits, in either direction.
 pub fn Outcome.overloads(self) -> List<Size> {
   claim every at in result { at < @grid.lines.size }
+  claim result.all_distinct(at => at)
   claim every at, line in @grid.lines {
     result.has(at) == not -line.limit_mw <= @flows[at] <= line.limit_mw
   }

@@ -17,8 +17,7 @@ pub data Area { stations: List<Text>, generation_mw: Mw, demand_mw: Mw }
 
 // Reports just the trouble.
 pub fn brief(outcome: Outcome) -> Report {
-  claim result.passed == outcome.is_safe()
-  claim names_the_cut_off(result, outcome)
+  claim result.tells_of(outcome) and result.flows is none
 
   Report {
     lost: outcome.lost.map(at => Text(outcome.grid.lines[at].name)),
@@ -31,8 +30,7 @@ pub fn brief(outcome: Outcome) -> Report {
 
 // Reports every line's flow as well.
 pub fn full(outcome: Outcome) -> Report {
-  claim result.passed == outcome.is_safe()
-  claim names_the_cut_off(result, outcome)
+  claim result.tells_of(outcome) and result.shows_every_flow(outcome)
 
   Report {
     ..brief(outcome),
@@ -40,7 +38,56 @@ pub fn full(outcome: Outcome) -> Report {
   }
 }
 
-// The report names every station that has no route to the slack, and no other.
+// The report says which line was lost, and gives all of the trouble that followed.
+pub spec fn Report.tells_of(self, outcome: Outcome) -> Bool {
+  names_the_lost_line(self, outcome)
+    and @passed == outcome.is_safe()
+    and lists_the_overloads(self, outcome)
+    and names_the_cut_off(self, outcome)
+    and @slack_mw == outcome.slack_mw
+}
+
+// It shows each line's flow, in the network's order. The numbers that it shows balance at every
+// station that it doesn't name as cut off.
+pub spec fn Report.shows_every_flow(self, outcome: Outcome) -> Bool {
+  shown = @flows else return false
+  flows = shown.map(load => load.flow_mw)
+  shown.size == outcome.grid.lines.size
+    and (every at, load in shown { is_load_on(load, outcome, at) })
+    and every at, station in outcome.grid.stations {
+      (@isolated?.stations else []).has(station.name)
+        or outage.balances(outcome.grid, flows, @slack_mw, at)
+    }
+}
+
+spec fn names_the_lost_line(report: Report, outcome: Outcome) -> Bool {
+  lost = outcome.lost else return report.lost is none
+  outcome.grid.lines.get(lost) is some(line) and report.lost is some(name) and name == line.name
+}
+
+// The report lists every line that's over its limit, once, and no other.
+spec fn lists_the_overloads(report: Report, outcome: Outcome) -> Bool {
+  misses_none = every at, line in outcome.grid.lines {
+    -line.limit_mw <= outcome.flows[at] <= line.limit_mw
+      or any load in report.overloads { is_load_on(load, outcome, at) }
+  }
+
+  misses_none
+    and report.overloads.all_distinct(load => load.line)
+    and every load in report.overloads {
+      not -load.limit_mw <= load.flow_mw <= load.limit_mw
+        and any at in 0..outcome.grid.lines.size { is_load_on(load, outcome, at) }
+    }
+}
+
+spec fn is_load_on(load: LineLoad, outcome: Outcome, at: Int) -> Bool {
+  outcome.grid.lines.get(at) is some(line)
+    and load.line == line.name
+    and load.limit_mw == line.limit_mw
+    and load.flow_mw == outcome.flows[at]
+}
+
+// The report names every station that has no route to the slack, once, and no other.
 spec fn names_the_cut_off(report: Report, outcome: Outcome) -> Bool {
   names = report.isolated?.stations else []
   stations = outcome.grid.stations
@@ -48,7 +95,7 @@ spec fn names_the_cut_off(report: Report, outcome: Outcome) -> Bool {
     islands.is_connected(outcome.grid, outcome.lost, at) or names.has(station.name)
   }
 
-  misses_none and every name in names {
+  misses_none and names.all_distinct(name => name) and every name in names {
     any at, station in stations {
       station.name == name and not islands.is_connected(outcome.grid, outcome.lost, at)
     }

@@ -31,6 +31,15 @@ pub fn valley(limit_mw: Power = 100) -> Description {
   network
 }
 
+// Stations in a row, named from "0" on, each of which draws 1 MW. The first is the slack.
+pub fn chain(stations: Size, limit_mw: Power) -> Description {
+  Description {
+    slack: "0",
+    stations: List.filled_by(stations, i => Station { name: "{i}", demand_mw: 1 }),
+    lines: List.filled_by(stations - 1, i => line("{i}-{i + 1}", 1.0, limit_mw)),
+  }
+}
+
 // Generated parts of a network, from which `sketch` makes one.
 pub data LineSketch { from: u8, to: u8, decades: Decades, limit_mw: u8 }
 pub data StationSketch { generation_mw: u8, demand_mw: u8, feeder: LineSketch }
