@@ -33,6 +33,10 @@ pub type Grid {
   claim @stations.all_distinct(station => station.name)
   claim @lines.all_distinct(line => line.name)
 
+pub spec fn Grid.has_line(self, name: Str) -> Bool {
+  any line in @lines { line.name == name }
+}
+
 // It has the described stations and lines, in their order, joined as they were described.
 pub spec fn Grid.matches(self, description: Description) -> Bool {
   @stations == description.stations

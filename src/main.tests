@@ -3,8 +3,9 @@
 import json
 import tasks
 import server/scenarios { checkpoint, send_sigterm, wait, write_bytes }
-import ./grid { Description }
-import ./protocol { Message, Request, WhatIf }
+import ./grid { Description, Name }
+import ./protocol { Message, Request, SweepRequest, WhatIf }
+import ./report { Report }
 import ./samples { triangle, valley }
 
 const sweep_all = `{"type":"sweep"}`
@@ -25,6 +26,12 @@ fn messages(text: Str) -> List<Message> { text.lines().map(line => json.decode<M
 fn snapshot(description: Description) -> Text { json.encode(Request.snapshot(description)) }
 
 fn what_if(line: Str) -> Text { json.encode(Request.what_if(WhatIf { line })) }
+
+fn sweep_of(lines: List<Name>) -> Text { json.encode(Request.sweep(SweepRequest { lines })) }
+
+fn sweep_results(replies: [Message]) -> List<Report> {
+  replies.filter_map(reply => if reply is :checked(finding) { some(finding.result) } else { none })
+}
 
 fn refusal(code: Str, message: Str) -> Text {
   json.object().put("type", "error").put("code", code).put("message", message).finish()
@@ -108,12 +115,7 @@ test "a sweep streams its results, worst first, and ends with a verdict" with sc
     network.lines[1].limit_mw = 50
     _ = load("a", network)
     replies = messages(send("a", sweep_all))
-    results = replies.filter_map(reply => if reply is :checked(finding) {
-      some(finding.result)
-    } else {
-      none
-    })
-
+    results = sweep_results(replies)
     expect replies.size == 7 and replies[0] is :started(started) and started.listed == 5
     expect results.map(each => each.passed) == [false, false, false, true, true]
     expect results[0].isolated?.stations == ["farm", "mine"]
@@ -134,6 +136,41 @@ test "a sweep may list its failures, and checks a repeated one once" with scenar
     replies = messages(send("a", `{"type":"sweep","lines":["dam-town","dam-town"]}`))
     [:started(_), :checked(finding), :verdict(end)] = replies else panic("wrong replies")
     expect finding.result.lost == "dam-town" and end.verdict is :secure and end.checked == 1
+  })
+}
+
+test "the last of many listed failures can make a sweep insecure" with scenarios {
+  with_server(() => {
+    var network = samples.chain(41, 100)
+    network.lines.push(samples.line("39-0"))  // This leaves station 40 on a spur of a ring.
+    _ = load("a", network)
+    listed: List<Name> = network.lines[..40].map(line => line.name)
+    replies = messages(send("a", sweep_of(listed)))
+    expect listed.all(name => sweep_results(replies).count(result => result.lost == name) == 1)
+    expect replies.last() is some(:verdict(end))
+      and end.verdict is :insecure
+      and (end.checked, end.failed) == (40, 1)
+  })
+}
+
+test "a study is of the line with exactly that name" with scenarios {
+  with_server(() => {
+    names: List<Name> = ["l10", "al1", "L1", "l1 ", "l1", "l", "\u{e9}", "e\u{301}"]
+    var network = samples.chain(names.size + 1, 100)
+    for at, name in names { network.lines[at].name = name }
+    _ = load("a", network)
+    for at, name in names {
+      [:answer(answer)] = messages(send("a", what_if(name))) else panic("no answer")
+      [swept] = sweep_results(messages(send("a", sweep_of([name])))) else panic("not one result")
+      for result in [answer.result, swept] {
+        expect result.lost == name and result.isolated?.stations[0] == "{at + 1}"
+      }
+    }
+
+    for name in ["l100", "a", "1", "L"] {
+      unknown = refusal("unknown_line", "no line is named {name}")
+      expect send("a", what_if(name)) == unknown and send("a", sweep_of(names + [name])) == unknown
+    }
   })
 }
 

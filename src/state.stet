@@ -90,12 +90,29 @@ pub fn State.load(edit self, edit tx: Tx, console: ConsoleId, snapshot: Snapshot
 }
 
 pub fn State.ask(edit self, edit tx: Tx, console: ConsoleId, line_name: Str) fails Refusal {
+  claim succeeds == (old @snapshot is some(current) and current.intact.grid.has_line(line_name))
+  claim if fails { identical(self, old self) }
+  claim if succeeds {
+    @added_study(old self, console) is some(study)
+      and study.work is :what_if(grid, line)
+      and grid.lines[line].name == line_name
+  }
+
   grid = @current_snapshot().intact.grid
   _ = @add_study(edit tx, console, :what_if(grid, find_line(grid, line_name)))
 }
 
 pub fn State.start_sweep(edit self, edit tx: Tx, console: ConsoleId, names: List<Name>?)
     fails Refusal {
+  claim succeeds == (old self).may_sweep(console, names)
+  claim if fails { identical(self, old self) }
+  claim if succeeds {
+    @added_study(old self, console) is some(study)
+      and study.work is :sweep(sweep)
+      and sweep.covers(names)
+      and sweep.checked == 0
+  }
+
   snapshot = @current_snapshot()
   if @studies.count(study => study.console == console and not study.is_what_if())
       >= max_sweeps_per_console {
@@ -118,6 +135,27 @@ pub fn State.start_sweep(edit self, edit tx: Tx, console: ConsoleId, names: List
   }))
 }
 
+// The console has room for another sweep, and lists one or more lines, which all exist.
+spec fn State.may_sweep(self, console: ConsoleId, names: List<Name>?) -> Bool {
+  grid = @snapshot?.intact.grid else return false
+  if @studies.count(study => study.console == console and study.work is :sweep(_)) >= 8 {
+    return false
+  }
+
+  listed = names else return grid.lines.size > 0
+  listed.size > 0 and every name in listed { grid.has_line(name) }
+}
+
+// The console's new study, if that's the only change to the studies.
+spec fn State.added_study(self, earlier: State, console: ConsoleId) -> Study? {
+  study = try @studies.last()
+  if study.console == console and identical(@studies, earlier.studies + [study]) {
+    study
+  } else {
+    none
+  }
+}
+
 fn State.add_study(edit self, edit tx: Tx, console: ConsoleId, take work: Work) -> Int {
   @last_study += 1
   @studies.push(Study { id: @last_study, console, snapshot_number: @snapshot_number, work })
@@ -138,6 +176,17 @@ fn State.current_snapshot(self) -> Snapshot {
 }
 
 fn listed_lines(grid: Grid, names: List<Name>?) -> Set<Size> {
+  claim succeeds == every name in names else [] { grid.has_line(name) }
+  claim if succeeds {
+    every at in result { at < grid.lines.size }
+  }
+
+  claim if succeeds {
+    every at, line in grid.lines {
+      result.has(at) == if names is some(listed) { listed.has(line.name) } else { true }
+    }
+  }
+
   given = names else return Set.of(List.filled_by(grid.lines.size, line => Size(line)))
 
   // Dropping repeats first bounds the searching, however long the list is.
@@ -145,6 +194,9 @@ fn listed_lines(grid: Grid, names: List<Name>?) -> Set<Size> {
 }
 
 fn find_line(grid: Grid, name: Str) -> Size {
+  claim succeeds == grid.has_line(name)
+  claim if succeeds { result < grid.lines.size and grid.lines[result].name == name }
+
   grid.lines.find_where(line => line.name == name)
     else fail Refusal { code: :unknown_line, message: "no line is named {name}" }
 }

@@ -1,4 +1,5 @@
 // A sweep's progress through its list of failures, and its verdict.
+import ./grid { Name }
 import ./outage { Outcome }
 import ./snapshot { Snapshot }
 
@@ -11,6 +12,7 @@ pub type Sweep {
   pub readonly failed: Size = 0,
   pub readonly outcomes: ProofOnly<List<Outcome>> = proof_only([]),
 }
+  claim every line in @lines { line < @intact.grid.lines.size }
   claim @outcomes.size == @checked and @checked <= @lines.size
   claim every at, outcome in @outcomes {
     outcome.grid == @intact.grid and outcome.lost == some(@lines[at])
@@ -27,6 +29,15 @@ pub fn Sweep.new(snapshot: Snapshot, listed: Set<Size>) -> Sweep {
 
   lines = snapshot.worst_first.filter(line => listed.has(line))
   Sweep { intact: snapshot.intact, lines: Frozen.of(lines) }
+}
+
+// Its lines are those that a console listed by name, or all of them if it gave no list.
+pub spec fn Sweep.covers(self, names: List<Name>?) -> Bool {
+  lines = @intact.grid.lines
+  listed = names else return every at in 0..lines.size { @lines.has(at) }
+  (every name in listed {
+    any at in @lines { lines[at].name == name }
+  }) and every at in @lines { listed.has(lines[at].name) }
 }
 
 pub fn Sweep.next_line(self) -> Size? { @lines.get(@checked) }
@@ -61,5 +72,18 @@ pub spec fn Sweep.has_passed_everything(self) -> Bool {
     any outcome in @outcomes {
       outcome.grid == @intact.grid and outcome.lost == some(line) and outcome.is_safe()
     }
+  }
+}
+
+// Rule 1 in a console's own terms: each name that it listed has a passing result.
+pub proof fn secure_means_every_name_passed(sweep: Sweep, names: List<Name>?, name: Name) {
+  require sweep.covers(names) and sweep.verdict() is some(:secure)
+  require if names is some(listed) { listed.has(name) } else { sweep.intact.grid.has_line(name) }
+
+  claim any outcome in sweep.outcomes {
+    outcome.grid == sweep.intact.grid
+      and outcome.lost is some(lost)
+      and sweep.intact.grid.lines[lost].name == name
+      and outcome.is_safe()
   }
 }
