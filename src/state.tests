@@ -1,5 +1,6 @@
 // These tests play the worker, so that they can act between the start and the end of a job.
 import json
+import sim
 import ./samples { triangle }
 
 type Room { state: State = State {}, tx: Tx = Tx.for_test() }
@@ -74,6 +75,20 @@ test "a console is told if its job can't be done" {
   room.ask(ann)
   room.state.abandon(edit room.tx, room.job().study)
   expect room.read(ann) == ["abandoned 1"] and room.state.next_job() is none
+}
+
+test "a study never takes the outcome for another line or another network" {
+  var (room, ann, _) = open_room()
+  if each(true, false) { room.ask(ann) } else { room.sweep(ann) }
+  job = room.job()
+  other_grid = snapshot.prepare(triangle(80)).intact.grid
+  wrong = each(Job { ..job, line: (job.line + 1) % 3 }, Job { ..job, grid: other_grid })
+  sim.allow_panics(1)
+  expect tasks.isolated(() => {
+    var draft = copy room
+    draft.finish(wrong)
+    draft.read(ann)
+  }) fails tasks.StopReport { .. }
 }
 
 // Does this many jobs, and returns whose they were.

@@ -14,7 +14,38 @@ pub data Job { study: Int, grid: Frozen<Grid>, line: Size }
 
 pub fn Study.is_what_if(self) -> Bool { @work is :what_if(_, _) }
 
+pub spec fn Work.network(self) -> Grid {
+  match self {
+    :what_if(grid, _) => grid
+    :sweep(sweep) => sweep.intact.grid
+  }
+}
+
+// The line that it has to check next, unless it's finished.
+pub spec fn Work.line_due(self) -> Size? {
+  match self {
+    :what_if(_, line) => line
+    :sweep(sweep) => sweep.lines.get(sweep.checked)
+  }
+}
+
+// It's the same console's question about the same lines, though more of them may have been checked.
+pub spec fn Study.continues(self, earlier: Study) -> Bool {
+  @id == earlier.id
+    and @console == earlier.console
+    and @snapshot_number == earlier.snapshot_number
+    and if @work is :sweep(sweep) and earlier.work is :sweep(before) {
+      identical(sweep.intact, before.intact) and identical(sweep.lines, before.lines)
+    } else {
+      identical(@work, earlier.work)
+    }
+}
+
 pub fn Study.next_job(self) -> Job {
+  claim result.study == @id
+    and identical(result.grid, @work.network())
+    and @work.line_due() == result.line
+
   match @work {
     :what_if(grid, line) => Job { study: @id, grid, line }
     :sweep(sweep) => {
@@ -27,16 +58,57 @@ pub fn Study.next_job(self) -> Job {
 // What a job gives the console. The study is finished once there's a last message.
 pub data Progress { update: Finding? = none, last: Message? = none }
 
+// The study is as it stands once it has recorded the outcome.
+pub spec fn Progress.tells_of(self, study: Study, outcome: Outcome) -> Bool {
+  match study.work {
+    :what_if(_, _) => @update is none
+      and @last is some(:answer(answer))
+      and is_finding(answer, study, outcome)
+      and answer.result.shows_every_flow(outcome)
+    :sweep(sweep) => @update is some(finding)
+      and is_finding(finding, study, outcome)
+      and if sweep.checked < sweep.lines.size {
+        @last is none
+      } else {
+        @last is some(:verdict(conclusion)) and concludes(conclusion, study, sweep)
+      }
+  }
+}
+
+spec fn is_finding(finding: Finding, study: Study, outcome: Outcome) -> Bool {
+  finding.study == study.id
+    and finding.snapshot == study.snapshot_number
+    and finding.result.tells_of(outcome)
+}
+
+spec fn concludes(conclusion: Conclusion, study: Study, sweep: Sweep) -> Bool {
+  conclusion.study == study.id
+    and conclusion.snapshot == study.snapshot_number
+    and conclusion.checked == sweep.lines.size
+    and conclusion.failed == sweep.outcomes.count(outcome => not outcome.is_safe())
+    and conclusion.intact_passed == sweep.intact.is_safe()
+    and (conclusion.verdict is :secure) == (conclusion.failed == 0 and conclusion.intact_passed)
+}
+
 pub fn Study.record(edit self, outcome: Outcome) -> Progress {
-  claim @snapshot_number == old @snapshot_number
+  claim @continues(old self) and result.tells_of(self, outcome)
+  claim outcome.lost == (old @work).line_due() and outcome.grid == @work.network()
+  claim if old @work is :sweep(before) and @work is :sweep(sweep) {
+    identical(sweep.outcomes, before.outcomes + [outcome])
+  }
+
   claim if result.last is some(:verdict(conclusion)) and conclusion.verdict is :secure {
     @work is :sweep(sweep) and sweep.has_passed_everything()
   }
 
   (study, snapshot) = (@id, @snapshot_number)
   match edit @work {
-    :what_if(_, _) => Progress {
-      last: :answer(Finding { study, snapshot, result: report.full(outcome) }),
+    :what_if(grid, line) => {
+      if outcome.lost != some(line) or outcome.grid != grid {
+        panic("that's another job's outcome")
+      }
+
+      Progress { last: :answer(Finding { study, snapshot, result: report.full(outcome) }) }
     }
     :sweep(sweep) => {
       // allow(slow-guard): comparing two networks costs far less than solving one.
