@@ -34,6 +34,22 @@ pub type State {
 }
   // No study of an older snapshot is left running.
   claim every study in @studies { study.snapshot_number == @snapshot_number }
+  claim every study in @studies {
+    @snapshot is some(current) and identical(study.work.network(), current.intact.grid)
+  }
+
+  // A number stands for one study, which has a line left to check.
+  claim @studies.all_distinct(study => study.id)
+  claim every study in @studies {
+    study.id <= @last_study and study.work.line_due() is not none
+  }
+
+  // No change alters a study's question, or brings back a study that has ended.
+  claim every method {
+    @last_study >= old @last_study and every study in @studies {
+      study.id > old @last_study or any earlier in old @studies { study.continues(earlier) }
+    }
+  }
 
 fn State.visit_tables(edit self, edit visitor: Visitor) { @outboxes.visit(edit visitor) }
 
@@ -157,6 +173,9 @@ spec fn State.added_study(self, earlier: State, console: ConsoleId) -> Study? {
 }
 
 fn State.add_study(edit self, edit tx: Tx, console: ConsoleId, take work: Work) -> Int {
+  proved require @snapshot is some(current) and identical(work.network(), current.intact.grid)
+  proved require work.line_due() is not none
+
   @last_study += 1
   @studies.push(Study { id: @last_study, console, snapshot_number: @snapshot_number, work })
   tx.wake_all(job_ready)
@@ -208,6 +227,14 @@ pub fn State.next_job(self) -> Job? {
   // The oldest what-if goes ahead of every sweep.
   claim if @studies.first_where(study => study.work is :what_if(_, _)) is some(oldest) {
     result is some(job) and job.study == oldest.id
+  }
+
+  claim if result is some(job) {
+    any study in @studies {
+      study.id == job.study
+        and identical(job.grid, study.work.network())
+        and study.work.line_due() == job.line
+    }
   }
 
   chosen = @studies.first_where(study => study.is_what_if())
