@@ -71,7 +71,24 @@ pub fn State.leave(edit self, console: ConsoleId) {
 
 pub fn posted_to(console: ConsoleId) -> tasks.Notify { message_posted.derive(Int(console)) }
 
+// What's waiting for a console, oldest first.
+spec fn State.outbox(self, console: ConsoleId) -> [Frozen<Message>] {
+  @outboxes.get(console) else []
+}
+
+// These messages have joined the end of this console's outbox, and no other outbox has changed.
+spec fn State.has_posted(self, earlier: State, console: ConsoleId, messages: [Message]) -> Bool {
+  before = earlier.outbox(console)
+  identical(@outbox(console), before + messages.map(message => Frozen.of(message)))
+    and every other: ConsoleId {
+      other == console or identical(@outbox(other), earlier.outbox(other))
+    }
+}
+
 pub fn State.post(edit self, edit tx: Tx, console: ConsoleId, take message: Message) {
+  claim @has_posted(old self, console, [message])
+  claim identical(self, State { ..old self, outboxes: @outboxes })
+
   @outboxes.at_to_edit(console).push(Frozen.of(message))
   tx.wake_all(posted_to(console))
 }
@@ -79,6 +96,11 @@ pub fn State.post(edit self, edit tx: Tx, console: ConsoleId, take message: Mess
 pub fn State.has_messages(self, console: ConsoleId) -> Bool { not @outboxes.at(console).is_empty() }
 
 pub fn State.take_messages(edit self, edit tx: Tx, console: ConsoleId) -> Outbox {
+  claim identical(result, (old self).outbox(console)) and @outbox(console).is_empty()
+  claim every other: ConsoleId {
+    other == console or identical(@outbox(other), (old self).outbox(other))
+  }
+
   tx.wake_all(job_ready)  // The console's sweeps may have been paused.
   replace(edit @outboxes.at_to_edit(console), [])
 }
@@ -88,11 +110,19 @@ pub fn State.take_messages(edit self, edit tx: Tx, console: ConsoleId) -> Outbox
 // Replaces the network, and ends every unfinished study.
 pub fn State.load(edit self, edit tx: Tx, console: ConsoleId, snapshot: Snapshot) {
   claim @snapshot_number == old @snapshot_number + 1 and @studies.is_empty()
+  claim identical(@snapshot, some(snapshot))
+  claim every study in old @studies { @is_told_superseded(study) }
+  claim @outbox(console).last() is some(:loaded(loaded))
+    and loaded.snapshot == @snapshot_number
+    and loaded.result.tells_of(snapshot.intact)
+    and loaded.result.shows_every_flow(snapshot.intact)
 
   unfinished = replace(edit @studies, [])
   @snapshot = snapshot
   @snapshot_number += 1
-  for study in unfinished {
+  for at, study in unfinished {
+    invariant every ended in unfinished[..at] { @is_told_superseded(ended) }
+
     notice = Superseded {
       study: study.id,
       snapshot: study.snapshot_number,
@@ -103,6 +133,15 @@ pub fn State.load(edit self, edit tx: Tx, console: ConsoleId, snapshot: Snapshot
   }
 
   @post(edit tx, console, protocol.loaded(@snapshot_number, snapshot.intact))
+}
+
+spec fn State.is_told_superseded(self, study: Study) -> Bool {
+  any message in @outbox(study.console) {
+    message is :superseded(notice)
+      and notice.study == study.id
+      and notice.snapshot == study.snapshot_number
+      and notice.by_snapshot == @snapshot_number
+  }
 }
 
 pub fn State.ask(edit self, edit tx: Tx, console: ConsoleId, line_name: Str) fails Refusal {
@@ -245,6 +284,22 @@ pub fn State.next_job(self) -> Job? {
 pub fn State.finish_job(edit self, edit tx: Tx, id: Int, outcome: Outcome) {
   // A result that comes in after its study has ended is told to nobody.
   claim if not (old @studies).any(study => study.id == id) { identical(self, old self) }
+
+  // Otherwise that study records it, and its console alone is told what the study has to say.
+  claim if (old @studies).any(study => study.id == id) { Study.record called }
+  claim before Study.record(recorder, recorded) {
+    identical(recorded, outcome)
+      and any study in old @studies { study.id == id and identical(study, recorder) }
+  }
+
+  claim every Study.record(recorder, _) returned progress {
+    @has_posted(old self, recorder.console, progress.messages())
+      and @studies.any(study => study.id == id) == (progress.last is none)
+  }
+
+  claim every other in old @studies {
+    other.id == id or any study in @studies { identical(study, other) }
+  }
 
   var study = @remove_study(id) else return
   Progress { update, last } = study.record(outcome)

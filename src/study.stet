@@ -58,6 +58,11 @@ pub fn Study.next_job(self) -> Job {
 // What a job gives the console. The study is finished once there's a last message.
 pub data Progress { update: Finding? = none, last: Message? = none }
 
+pub spec fn Progress.messages(self) -> [Message] {
+  (if @update is some(finding) { [Message.checked(finding)] } else { [] })
+    + (if @last is some(message) { [message] } else { [] })
+}
+
 // The study is as it stands once it has recorded the outcome.
 pub spec fn Progress.tells_of(self, study: Study, outcome: Outcome) -> Bool {
   match study.work {
