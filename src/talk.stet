@@ -65,6 +65,19 @@ fn serve_requests(edit connection: listener.Connection, console: ConsoleId) {
 }
 
 fn handle_request(console: ConsoleId, request: Request) {
+  // The state gets the whole request, just as it was read.
+  claim before State.load(_, _, sender, loaded) {
+    sender == console and request is :snapshot(sent) and loaded.intact.grid.matches(sent)
+  }
+
+  claim before State.ask(_, _, sender, name) {
+    sender == console and request is :what_if(sent) and name == sent.line
+  }
+
+  claim before State.start_sweep(_, _, sender, names) {
+    sender == console and request is :sweep(sent) and names == sent.lines
+  }
+
   match request {
     :snapshot(description) => {
       computed = cores.compute(() => snapshot.prepare(description)) catch flaw {
