@@ -1,6 +1,7 @@
 // Orders failures so that likely trouble comes first. Its estimates decide only the order: every
 // failure still gets a full check.
 import ./flow { Reduction }
+import ./grid { Grid }
 import ./islands
 import ./outage { Outcome }
 
@@ -12,19 +13,37 @@ const least_detour_share = 1e-13
 pub fn worst_first(intact: Outcome) -> List<Size> {
   claim result.size == intact.grid.lines.size
   claim every line in 0..intact.grid.lines.size { result.has(line) }
+  claim result.all_distinct(line => line)
+  claim puts_splits_first(intact.grid, result)
 
   count = intact.grid.lines.size
   reduction = flow.reduce(intact.grid, List.filled(count, true))
-  keys = List.filled_by(count, lost => match demand_cut_off(intact, lost) {
-    some(demand) => (0, -demand)
-    none => (1, -expected_excess(intact, reduction, lost))
-  })
+  lines = List.filled_by(count, line => Size(line))
+  demands = lines.map(lost => demand_cut_off(intact, lost))
+  harms = lines.map(lost => demands[lost] else expected_excess(intact, reduction, lost))
+  by_harm = lines.sorted_by(line => -harms[line])
 
-  List.filled_by(count, line => Size(line)).sorted_by(line => keys[line])
+  // A stable sort brings the splits to the front, and keeps each group in order of harm.
+  by_harm.sorted_by(line => if demands[line] is none { 1 } else { 0 })
+}
+
+// No line whose loss splits the network comes after one whose loss doesn't.
+pub spec fn puts_splits_first(grid: Grid, lines: [Size]) -> Bool {
+  every later in 0..lines.size {
+    every earlier in 0..later {
+      splits(grid, lines[earlier]) or not splits(grid, lines[later])
+    }
+  }
+}
+
+spec fn splits(grid: Grid, lost: Size) -> Bool {
+  any station in 0..grid.stations.size { not islands.is_connected(grid, lost, station) }
 }
 
 // Returns none if the network holds together.
 fn demand_cut_off(intact: Outcome, lost: Size) -> F64? {
+  claim (result is not none) == splits(intact.grid, lost)
+
   is_cut_off = islands.find_cut_off(intact.grid, lost)
   if not is_cut_off.has(true) { return none }
 

@@ -15,6 +15,13 @@ test "splits come first, by lost demand, and then the loss that overloads a line
   expect worst_first(intact(weak_detour))[..3] == [3, 4, 2]
 }
 
+test "a split that cuts off no demand still comes before the worst overload" {
+  var network = samples.triangle(1)
+  network.stations.push(grid.Station { name: "shed" })
+  network.lines.push(samples.line("town-shed"))
+  expect worst_first(intact(network))[0] == 3
+}
+
 test "a lightly loaded line comes before a busy one, if its loss does more harm" {
   var network = samples.triangle()
   network.lines[2].limit_mw = 70

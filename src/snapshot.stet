@@ -9,6 +9,8 @@ pub type Snapshot {
 }
   claim @intact.lost is none and not @intact.is_cut_off.has(true)
   claim every line in 0..@intact.grid.lines.size { @worst_first.has(line) }
+  claim @worst_first.all_distinct(line => line)
+  claim ranking.puts_splits_first(@intact.grid, @worst_first)
 
 pub fn prepare(description: Description) -> Snapshot fails Flaw {
   claim if succeeds { result.intact.grid.matches(description) }

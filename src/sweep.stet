@@ -1,6 +1,7 @@
 // A sweep's progress through its list of failures, and its verdict.
 import ./grid { Name }
 import ./outage { Outcome }
+import ./ranking
 import ./snapshot { Snapshot }
 
 pub type Verdict = secure | insecure
@@ -13,6 +14,7 @@ pub type Sweep {
   pub readonly outcomes: ProofOnly<List<Outcome>> = proof_only([]),
 }
   claim every line in @lines { line < @intact.grid.lines.size }
+  claim @lines.all_distinct(line => line) and ranking.puts_splits_first(@intact.grid, @lines)
   claim @outcomes.size == @checked and @checked <= @lines.size
   claim every at, outcome in @outcomes {
     outcome.grid == @intact.grid and outcome.lost == some(@lines[at])
@@ -26,6 +28,9 @@ pub fn Sweep.new(snapshot: Snapshot, listed: Set<Size>) -> Sweep {
   // Ranking neither drops a failure nor adds one.
   claim every line in listed { result.lines.has(line) }
   claim every line in result.lines { listed.has(line) }
+
+  // They keep the snapshot's order, whatever order they were listed in.
+  claim result.lines == snapshot.worst_first.filter(line => listed.has(line))
 
   lines = snapshot.worst_first.filter(line => listed.has(line))
   Sweep { intact: snapshot.intact, lines: Frozen.of(lines) }

@@ -22,6 +22,12 @@ test "one split makes a sweep insecure, and the rest are still checked" {
   expect sweep.verdict() == some(:insecure) and sweep.checked == 3 and sweep.failed == 1
 }
 
+test "listed failures go worst first, whatever order they were listed in" {
+  var network = valley()
+  network.lines[1].limit_mw = 50
+  expect run(network, [0, 2, 4, 3]).lines[..] == [3, 4, 2, 0]
+}
+
 test "the verdict covers only the listed failures" {
   expect run(valley(), [0, 1, 2]).verdict() == some(:secure)
 }
