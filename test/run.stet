@@ -6,10 +6,11 @@ import net
 import settings
 import streams
 import unix
+import ./mesh { Mesh }
 
 const sweep_all = `{"type":"sweep"}`
 
-type Client { socket: net.Conn, lines: streams.LineReader }
+type Client { socket: net.Conn, lines: streams.LineReader, results: List<Text> = [] }
 
 fn Client.new(port: net.Port) -> Client {
   Client {
@@ -24,7 +25,11 @@ fn Client.send(self, request: Str) { @socket.add("{request}\n") }
 fn Client.receive(edit self, kind: Str) -> Text {
   while @socket.next_line(edit @lines) {
     line = @lines.line().utf8_lossy()
-    if line.starts_with(`{"type":"checked"`) { continue }
+    if line.starts_with(`{"type":"checked"`) {
+      @results.push(line)
+      continue
+    }
+
     if json.parse(line).at("type").text() == kind { return line }
     panic("wanted {kind}, but got {line.first_bytes(200)}")
   }
@@ -98,6 +103,27 @@ fn try_whole_sweep(port: net.Port) {
   }
 }
 
+// Nothing is left out, mixed up or out of order, at a size that the other tests don't reach.
+fn try_known_flows(port: net.Port) {
+  network = Mesh()
+  var client = Client(port)
+  client.send(network.snapshot_request())
+  network.check_flows(client.receive("loaded"), none)
+  for line in [mesh.spare, "l10", "l100", "l1000"] {
+    client.send(json.object().put("type", "what_if").put("line", line).finish())
+    network.check_flows(client.receive("answer"), line)
+  }
+
+  client.send(network.sweep_request())
+  if not client.receive("started").contains(`"listed":1000}`) { panic("lines were left out") }
+  verdict = client.receive("verdict")
+  if not verdict.contains(`"verdict":"insecure","checked":1000,"failed":1000,`) {
+    panic("wrong verdict: {verdict}")
+  }
+
+  network.check_sweep(client.results)
+}
+
 fn try_long_request(port: net.Port) {
   var client = Client(port)
   client.send(sweep_all.pad_end((1 << 20) + 1))
@@ -114,6 +140,7 @@ fn main() {
 
   try_full_room(port)
   try_whole_sweep(port)
+  try_known_flows(port)
   try_long_request(port)
 
   // On Windows, :term is a kill.

@@ -1,0 +1,113 @@
+// A network of the largest size whose flows are known without solving it, and checks of what a
+// console is told about it. This shares no code with the server.
+//
+// Each station's angle is chosen first. That gives each line's flow, and the flows give the power
+// that each station has to put in. One more line, the spare, is left out of those sums, so the
+// chosen flows are the true ones once the spare is lost.
+import json { Json }
+
+type Mw = Decimal(6)
+
+data Station { name: Text, generation_mw: Mw = 0, demand_mw: Mw = 0 }
+data Line { name: Text, from: Text, to: Text, reactance: F64, limit_mw: Mw }
+data Snapshot is Json { type: Text, slack: Text, stations: List<Station>, lines: List<Line> }
+
+data Load { line: Text, flow_mw: Mw, limit_mw: Mw }
+data Report { lost: Text?, passed: Bool, overloads: List<Load>, slack_mw: Mw, flows: List<Load>? }
+data Finding is Json { result: Report }
+
+pub type Mesh { snapshot: Snapshot, loads_without_spare: List<Load> }
+
+// Many of the lines' names begin with this one, and it comes after them all.
+pub const spare = "l1"
+
+// Two rings visit the stations in different orders. Every tenth line is 1 MW over its limit.
+pub fn Mesh.new() -> Mesh {
+  var stations = List.filled_by(500, i => Station { name: "s{i}" })
+  var lines = List<Line>(), loads = List<Load>()
+  for i in 0..1000 {
+    from = i % 500
+    to = (if i < 500 { i + 1 } else { 37 * i + 11 }) % 500
+    name = if i == 999 { spare } else { "l{1000 - i}" }
+    reactance = [1, 2, 5, 8][i * i / 7 % 4]
+    flow_mw = if name == spare {
+      Mw(0)
+    } else {
+      Mw(angle(from) - angle(to)).div(reactance, :half_even)
+    }
+
+    limit_mw = if i % 10 == 0 and flow_mw.abs() > 1 { flow_mw.abs() - 1 } else { Mw(1_000_000) }
+    lines.push(Line { name, from: "s{from}", to: "s{to}", reactance: F64(reactance), limit_mw })
+    loads.push(Load { line: name, flow_mw, limit_mw })
+    stations[if flow_mw > 0 { from } else { to }].generation_mw += flow_mw.abs()
+    stations[if flow_mw > 0 { to } else { from }].demand_mw += flow_mw.abs()
+  }
+
+  Mesh {
+    snapshot: Snapshot { type: "snapshot", slack: "s250", stations, lines },
+    loads_without_spare: loads,
+  }
+}
+
+fn angle(station: Int) -> Int { station * station % 997 }
+
+pub fn Mesh.snapshot_request(self) -> Text { json.encode(@snapshot) }
+
+// A sweep that lists every line by name.
+pub fn Mesh.sweep_request(self) -> Text {
+  `{"type":"sweep","lines":` + json.encode(@snapshot.lines.map(line => line.name)) + "}"
+}
+
+// Checks a `loaded` or an `answer` from the names and numbers that it shows.
+pub fn Mesh.check_flows(self, message: Str, lost: Str?) {
+  report = json.decode<Finding>(message).result
+  flows = report.flows else panic("there are no flows")
+  if (report.lost else "") != (lost else "") { panic("the wrong line was lost") }
+  if flows.map(load => load.line) != @snapshot.lines.map(line => line.name) {
+    panic("the flows aren't one for each line")
+  }
+
+  if report.overloads != overloads_among(flows) { panic("the overloads don't match the flows") }
+  if lost == some(spare) and flows != @loads_without_spare { panic("the flows are wrong") }
+
+  var left_over =
+    Map.of(@snapshot.stations, each => (each.name, each.generation_mw - each.demand_mw))
+  left_over[@snapshot.slack] += report.slack_mw
+  for at, line in @snapshot.lines {
+    left_over[line.from] -= flows[at].flow_mw
+    left_over[line.to] += flows[at].flow_mw
+  }
+
+  for name, power in left_over {
+    if power.abs() > 0.001 { panic("station {name} doesn't balance") }
+  }
+}
+
+// Checks all of a sweep's `checked` messages.
+pub fn Mesh.check_sweep(self, messages: [Text]) {
+  reports = messages.map(message => json.decode<Finding>(message).result)
+  names = reports.map(report => Text(report.lost else ""))
+  if names.sorted() != @snapshot.lines.map(line => line.name).sorted() {
+    panic("the results aren't one for each line")
+  }
+
+  at_spare = names.find(spare) else panic("the spare is one of the lines")
+  if reports[at_spare].overloads != overloads_among(@loads_without_spare) {
+    panic("the overloads are wrong")
+  }
+
+  for at in 1..reports.size {
+    if worst_excess(reports[at]) > worst_excess(reports[at - 1]) + 0.001 {
+      panic("{names[at]} does more harm than {names[at - 1]}, which came first")
+    }
+  }
+}
+
+fn overloads_among(loads: [Load]) -> List<Load> {
+  loads.filter(load => load.flow_mw.abs() > load.limit_mw)
+}
+
+fn worst_excess(report: Report) -> Mw {
+  report.overloads.map(load => load.flow_mw.abs() - load.limit_mw).max()
+    else panic("every failure of this network overloads some line")
+}
