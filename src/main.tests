@@ -208,6 +208,49 @@ test "a bad request or network is refused, and the console may try again" with s
   })
 }
 
+test "each flaw in a network is named, and leaves the last snapshot in place" with scenarios {
+  with_server(() => {
+    _ = load("a", triangle())
+    good = snapshot(triangle(80))
+    for (bad, message) in [
+      (good.replace(`"name":"mill"`, `"name":"dam"`), "two stations are named dam"),
+      (good.replace("dam-mill", "dam-town"), "two lines are named dam-town"),
+      (
+        good.replace(`"to":"mill"`, `"to":"dam"`),
+        "line dam-mill has the same station at both ends",
+      ),
+      (snapshot(samples.chain(501, 1)), "a network has at most 500 stations and 1000 lines"),
+    ] {
+      expect send("a", bad) == refusal("bad_network", message)
+    }
+
+    expect messages(send("a", what_if("dam-town"))) is [:answer(answer)]
+      and answer.snapshot == 1
+      and answer.result.passed
+  })
+}
+
+test "names and numbers are accepted up to their limits, and no further" with scenarios {
+  with_server(() => {
+    good = snapshot(triangle())
+    (name, reactance, limit) = (`"name":"dam-mill"`, `"reactance":1`, `"limit_mw":100.000000`)
+    for (field, last_good, first_bad) in [
+      (name, json.quote("x"), json.quote("")),
+      (name, json.quote("x".repeat(64)), json.quote("x".repeat(65))),
+      (reactance, "0.000001", "0.00000099"),
+      (reactance, "1000000", "1000000.1"),
+      (limit, "0", "-0.000001"),
+      (limit, "0.000001", "0.0000001"),
+      (limit, "1000000", "1000000.000001"),
+    ] {
+      key = field.cut(':').0
+      expect messages(send("a", good.replace(field, "{key}:{last_good}"))) is [:loaded(_)]
+      expect messages(send("a", good.replace(field, "{key}:{first_bad}"))) is [:error(error)]
+        and error.code is :bad_request
+    }
+  })
+}
+
 test "a line that isn't JSON closes the connection" with scenarios {
   with_server(() => {
     reply = write_bytes("a", "HELO there\n{snapshot(triangle())}\n", 1s)
@@ -223,6 +266,28 @@ test "a console may be silent for an hour" with scenarios {
     expect receive("a") == ""
     wait(2m)
     expect receive("a") == `{"type":"closing","reason":"idle"}`
+  })
+}
+
+test "a request has a minute to arrive, even if it keeps trickling in" with scenarios {
+  with_server(() => {
+    _ = load("a", triangle())
+    expect exchange("a", `{"type":`) == ""
+    wait(50s)
+    expect exchange("a", " ") == ""
+    wait(15s)
+    expect receive("a") == `{"type":"closing","reason":"idle"}`
+  })
+}
+
+test "the room holds 100 consoles, and a seat is free again once one leaves" with scenarios {
+  with_server(() => {
+    no_snapshot = refusal("no_snapshot", "send a snapshot first")
+    for i in 0..100 { expect send("console-{i}", sweep_all) == no_snapshot }
+    expect send("late", sweep_all) == `{"type":"closing","reason":"full"}`
+    scenarios.close("console-0")
+    wait(1s)
+    expect send("later", sweep_all) == no_snapshot
   })
 }
 
@@ -278,6 +343,46 @@ test "another console's snapshot supersedes a sweep, but one that's refused does
     text = start + receive("a")
     is_superseded = text.ends_with(`{"type":"superseded","study":1,"snapshot":1,"by_snapshot":2}`)
     expect is_superseded == (slack == "dam") and text.contains("verdict") != is_superseded
+  })
+}
+
+test "even the same network supersedes a sweep, after the results that came before it"
+    with scenarios {
+  with_server(() => {
+    _ = load("a", congested_ring())
+    start = start_long_sweep("a")
+    _ = load("b", congested_ring())
+    var heard = messages(start + receive("a"))
+    expect heard.pop() is some(:superseded(notice)) and notice.by_snapshot == 2
+    expect heard.size > 1
+      and heard[1..].all(each => each is :checked(finding) and finding.snapshot == 1)
+  })
+}
+
+test "a console that stops reading loses nothing for a minute, and then gets no verdict"
+    with scenarios {
+  with_server(() => {
+    _ = load("a", congested_ring())
+    start = start_long_sweep("a")
+    pause = each(55s, 65s)
+    wait(pause)
+    rest = write_bytes("a", "", 1s)
+    text = start + rest.bytes().utf8_lossy()
+    if pause < 1m {
+      expect sweep_results(messages(text)).size == 100 and text.contains("verdict")
+    } else {
+      expect rest.is_closed() and not text.contains("verdict")
+    }
+  })
+}
+
+test "a request that's half sent survives the results that arrive meanwhile" with scenarios {
+  with_server(() => {
+    _ = load("a", triangle())
+    request = what_if("dam-town")
+    expect messages(exchange("a", "{sweep_all}\n{request[..10]}")).last() is some(:verdict(_))
+    expect messages(send("a", request[10..])) is [:answer(answer)]
+      and answer.result.lost == "dam-town"
   })
 }
 

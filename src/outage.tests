@@ -20,6 +20,12 @@ test "a line may carry exactly its limit, but not a watt more" {
   expect outcome.overloads() == [0, 1] and not outcome.passes()
 }
 
+test "a limit of 0 lets a line carry nothing" {
+  var network = triangle()
+  network.lines[1].limit_mw = 0
+  expect lose(network, "dam-mill").passes() and lose(network, "dam-town").overloads() == [1]
+}
+
 test "after a split, the rest of the network is solved without the lost area" {
   outcome = lose(valley(), "mine-farm")
   expect outcome.is_cut_off == [false, false, false, false, true]
@@ -37,8 +43,8 @@ test "the balance check allows a kilowatt either way, and no more" {
   expect not is_balanced(built, nobody, [30, 30, 60], 1)
 }
 
-test "every outcome matches Kirchhoff's theorem to the nearest watt" (parts: Sketch) {
-  built = Frozen.of(grid.build(samples.sketch(parts)))
+fn expect_kirchhoff(description: Description) {
+  built = Frozen.of(grid.build(description))
   for lost in 0..built.lines.size {
     outcome = check(built, lost)
     supplied = kirchhoff.supplied(built, kirchhoff.lines_without(built, lost))
@@ -47,6 +53,19 @@ test "every outcome matches Kirchhoff's theorem to the nearest watt" (parts: Ske
       expect (F64(outcome.flows[at]) - wanted).abs() < 0.501e-6
     }
   }
+}
+
+test "every outcome matches Kirchhoff's theorem to the nearest watt" (parts: Sketch) {
+  expect_kirchhoff(samples.sketch(parts))
+}
+
+test "outcomes match the theorem for the largest demands too" (parts: Sketch) {
+  var network = samples.sketch(parts)
+  for edit station in network.stations {
+    if station.demand_mw > 0 { station.demand_mw = 1_000_000 - station.demand_mw }
+  }
+
+  expect_kirchhoff(network)
 }
 
 test "flows balance at the largest size and power, with reactances from both extremes" {
