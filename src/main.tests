@@ -109,6 +109,15 @@ test "requests that are sent together are answered in order" with scenarios {
   })
 }
 
+test "a request that needs no work still waits for the what-if before it" with scenarios {
+  with_server(() => {
+    _ = load("a", triangle())
+    requests = [what_if("dam-town"), what_if("dam-moon"), what_if("dam-mill"), sweep_all]
+    expect messages(send("a", requests.join("\n")))
+      is [:answer(_), :error(_), :answer(_), :started(_), ..]
+  })
+}
+
 test "a sweep streams its results, worst first, and ends with a verdict" with scenarios {
   with_server(() => {
     var network = valley()
@@ -134,7 +143,8 @@ test "a sweep may list its failures, and checks a repeated one once" with scenar
   with_server(() => {
     _ = load("a", valley())
     replies = messages(send("a", `{"type":"sweep","lines":["dam-town","dam-town"]}`))
-    [:started(_), :checked(finding), :verdict(end)] = replies else panic("wrong replies")
+    [:started(started), :checked(finding), :verdict(end)] = replies else panic("wrong replies")
+    expect started.listed == 1
     expect finding.result.lost == "dam-town" and end.verdict is :secure and end.checked == 1
   })
 }

@@ -52,7 +52,12 @@ pub type Code =
 pub data Closing { reason: CloseReason }
 pub type CloseReason = not_json | too_long | idle | full | shutdown
 
-pub fn Message.line(self) -> Text { json.encode(self) + "\n" }
+pub fn Message.line(self) -> Text {
+  // The line reads back as the whole message.
+  claim result.ends_with("\n") and json.spells(result.bytes[..result.size - 1], self)
+
+  json.encode(self) + "\n"
+}
 
 pub fn loaded(snapshot: Int, intact: Outcome) -> Message {
   :loaded(Loaded { snapshot, tolerance_mw: outage.tolerance_mw, result: report.full(intact) })

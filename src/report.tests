@@ -26,6 +26,7 @@ test "the largest network's reports leave out no overload, no flow and no statio
   expect full(outcome).overloads == wanted and full(outcome).flows == wanted
 
   network.lines.truncate(499)
+  for edit station in network.stations { station.generation_mw = 2 }
   expect brief(outage.check(Frozen.of(grid.build(network)), 0)).isolated
-    == Area { stations: List.filled_by(499, at => "{at + 1}"), generation_mw: 0, demand_mw: 499 }
+    == Area { stations: List.filled_by(499, at => "{at + 1}"), generation_mw: 998, demand_mw: 499 }
 }

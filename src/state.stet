@@ -65,6 +65,9 @@ pub fn State.join(edit self) -> ConsoleId {
 }
 
 pub fn State.leave(edit self, console: ConsoleId) {
+  claim identical(@studies, (old @studies).filter(study => study.console != console))
+  claim not @outboxes.has(console)
+
   @studies.retain(study => study.console != console)
   @outboxes.remove(console)
 }
@@ -166,6 +169,8 @@ pub fn State.start_sweep(edit self, edit tx: Tx, console: ConsoleId, names: List
       and study.work is :sweep(sweep)
       and sweep.covers(names)
       and sweep.checked == 0
+      and @outbox(console).last() is some(:started(started))
+      and (started.study, started.snapshot) == (study.id, @snapshot_number)
   }
 
   snapshot = @current_snapshot()
@@ -276,6 +281,9 @@ pub fn State.next_job(self) -> Job? {
     }
   }
 
+  // The worker never rests while a console that has read everything has a study left.
+  claim if @studies.any(study => @outbox(study.console).is_empty()) { result is not none }
+
   chosen = @studies.first_where(study => study.is_what_if())
     else @studies.first_where(study => @outboxes.at(study.console).size < max_backlog)
   chosen?.next_job()
@@ -312,6 +320,16 @@ pub fn State.finish_job(edit self, edit tx: Tx, id: Int, outcome: Outcome) {
 
 // Ends a study whose job couldn't be done.
 pub fn State.abandon(edit self, edit tx: Tx, id: Int) {
+  claim every study in old @studies {
+    if study.id == id {
+      not @studies.any(left => left.id == id)
+        and @outbox(study.console).last() is some(:abandoned(label))
+        and (label.study, label.snapshot) == (id, study.snapshot_number)
+    } else {
+      any left in @studies { identical(left, study) }
+    }
+  }
+
   study = @remove_study(id) else return
   @post(edit tx, study.console, :abandoned(StudyLabel {
     study: id,

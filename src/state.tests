@@ -1,7 +1,8 @@
-// These tests play the worker, so that they can act between the start and the end of a job.
+// Most of these tests play the worker, so that they can act between the start and the end of a job.
 import json
 import sim
 import ./samples { triangle }
+import ./worker
 
 type Room { state: State = State {}, tx: Tx = Tx.for_test() }
 
@@ -75,6 +76,20 @@ test "a console is told if its job can't be done" {
   room.ask(ann)
   room.state.abandon(edit room.tx, room.job().study)
   expect room.read(ann) == ["abandoned 1"] and room.state.next_job() is none
+}
+
+test "the real worker abandons a job that panics, and goes on to the next" {
+  var (room, ann, _) = open_room()
+  grid = room.state.current_snapshot().intact.grid
+  _ = room.state.add_study(edit room.tx, ann, :what_if(grid, 99))  // There's no such line.
+  room.ask(ann)
+  sim.allow_panics(1)
+  with Shared = shared_state.new(room.state, State.visit_tables) {
+    _ = tasks.cancel_when(() => tasks.sleep(1s), worker.run)
+    room.state = shared_state.read(Shared, state => state)
+  }
+
+  expect room.read(ann) == ["abandoned 1", "answer 2"]
 }
 
 test "a study never takes the outcome for another line or another network" {

@@ -28,6 +28,8 @@ pub const options: listener.Options = listener.Options {
 unique type Seat { console: ConsoleId } cleanup leave(console)
 
 fn leave(console: ConsoleId) {
+  claim any State.leave(_, left) returned _ { left == console }
+
   shared_state.change(Shared, (state, _) => state.leave(console))
 }
 
