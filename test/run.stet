@@ -124,6 +124,13 @@ fn try_known_flows(port: net.Port) {
   network.check_sweep(client.results)
 }
 
+// A refusal is ready at once, but it has to wait for the answer to the what-if that came before it.
+fn try_replies_in_order(port: net.Port) {
+  var client = Client(port)
+  client.send([what_if(0), what_if(1000), what_if(1)].join("\n"))
+  for kind in ["answer", "error", "answer"] { _ = client.receive(kind) }
+}
+
 fn try_long_request(port: net.Port) {
   var client = Client(port)
   client.send(sweep_all.pad_end((1 << 20) + 1))
@@ -140,6 +147,7 @@ fn main() {
 
   try_full_room(port)
   try_whole_sweep(port)
+  try_replies_in_order(port)
   try_known_flows(port)
   try_long_request(port)
 
