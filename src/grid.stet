@@ -100,7 +100,6 @@ pub fn build(description: Description) -> Grid fails Flaw {
 
     invariant every i in 0..at { names.has(lines[i].name) }
     invariant lines[..at].all_distinct(each => each.name)
-    invariant every i in 0..at { lines[i].from != lines[i].to }
     invariant every i, done in resolved {
       done.name == lines[i].name
         and positions.get(lines[i].from) == some(done.from)

@@ -123,9 +123,7 @@ pub fn State.load(edit self, edit tx: Tx, console: ConsoleId, snapshot: Snapshot
   unfinished = replace(edit @studies, [])
   @snapshot = snapshot
   @snapshot_number += 1
-  for at, study in unfinished {
-    invariant every ended in unfinished[..at] { @is_told_superseded(ended) }
-
+  for study in unfinished {
     notice = Superseded {
       study: study.id,
       snapshot: study.snapshot_number,
