@@ -301,6 +301,17 @@ test "the room holds 100 consoles, and a seat is free again once one leaves" wit
   })
 }
 
+test "in a full room, a console that has never sent a request gives up its seat" with scenarios {
+  with_server(() => {
+    expect receive("silent") == ""
+    _ = load("console-0", triangle())
+    for i in 1..99 { _ = send("console-{i}", what_if("dam-town")) }
+    wait(10s)
+    expect messages(send("late", what_if("dam-town"))) is [:answer(_)]
+    expect receive("silent") == `{"type":"closing","reason":"full"}`
+  })
+}
+
 test "a shutdown doesn't wait for an idle console" with scenarios {
   with_server(() => {
     _ = load("a", triangle())
