@@ -44,6 +44,13 @@ pub type State {
     study.id <= @last_study and study.work.line_due() is not none
   }
 
+  // What-ifs wait in the order that they came.
+  claim every later, study in @studies {
+    every earlier in 0..later {
+      if study.is_what_if() and @studies[earlier].is_what_if() { @studies[earlier].id < study.id }
+    }
+  }
+
   // No change alters a study's question, or brings back a study that has ended.
   claim every method {
     @last_study >= old @last_study and every study in @studies {
