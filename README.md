@@ -80,21 +80,45 @@ with 8 sweeps. On the largest network, a what-if took about 10 ms and a whole sw
 
 ## What's proved, checked and tested
 
-Proved, for every input:
-- A sweep's verdict is secure only if each of its lines has a passing result for that very network,
-  and the intact network passes too. Putting the lines in order drops none.
-- A result passes exactly when every station has a route to the slack station, and every flow that
-  was worked out is within its line's limit.
-- A result names exactly the stations with no such route. Nothing flows among them or on the lost line.
-- Loading a snapshot leaves no older study running, and a result for a study that has ended is dropped.
-- While any what-if is waiting, the oldest one is the next job chosen.
+The proofs start at a request that has been read, and end with the messages in a console's outbox.
+They're about calls that return, so they don't rule out a panic.
 
-Checked on every call, in exact arithmetic: flows balance at each connected station to within
-**0.001 MW**. It's proved that no result can be made without passing that check. If one ever failed
-it, the study would be `abandoned`, or for a snapshot the connection would be dropped.
+Proved, for every input:
+- **The network** that's studied is the one that was described, and no name in it is used twice.
+- **A study is of what was asked.** A what-if is of the line with exactly that name. A sweep is of
+  the listed lines, or all of them, and checks none twice. Either one is accepted if there's a
+  snapshot that has those lines, unless the sweep is empty or the console already has eight.
+- **Secure** is a sweep's verdict only if each listed name has a passing result on the current
+  network, and the intact network passes too. It's insecure only if one of those failed.
+- **A result passes** exactly when every station has a route to the slack station, and every flow
+  that was worked out is within its line's limit.
+- **A result names** the lost line, exactly the stations with no such route, and exactly the lines
+  over their limits, with their flows. Nothing flows among those stations or on the lost line.
+- **`loaded` and `answer` show every line's flow,** and those are the numbers that passed the
+  balance check below.
+- **Each job's result, and any verdict,** goes into the outbox of the console that asked and no
+  other. A message's JSON line reads back as that whole message.
+- **Loading a snapshot** leaves no older study running, and puts a `superseded` in the outbox for
+  each. A result for a study that has ended is dropped.
+- **The next job** is the oldest what-if, while any is waiting. There's always a job for the worker
+  while a console with an empty outbox has a study left.
+- **A sweep checks every split** before any failure that leaves the network whole.
+
+Checked on every call:
+- Flows balance at each connected station to within **0.001 MW**, in exact arithmetic. It's proved
+  that no result can be made without passing that check, but only tested that the solver passes it.
+- A study takes a result only for its own network, and for the line that it's waiting for.
+
+If either check failed, the study would be `abandoned`, or for a snapshot the connection would be
+dropped.
 
 Only tested:
-- That flows divide according to reactance, against a separate model based on Kirchhoff's theorem.
-- That likely trouble comes first.
-- Reading requests, finding lines and stations by name, and copying flows and overloads into messages.
-- That messages, including `superseded`, reach the right console once and in order.
+- That flows divide according to reactance, so that the overloads are the true ones. Small networks
+  are compared with a model based on Kirchhoff's theorem, and one of the largest size with flows
+  that are known in advance.
+- The order among the splits, and among the other failures, and that sweeps take turns.
+- An isolated area's total generation and demand, and the `listed` count in `started`.
+- Reading requests, that a connected network is never refused as split, and what an `error` says.
+- That messages get from the outbox to the console once and in order, and that nothing else is sent
+  as a result or a verdict.
+- Waking the worker, `abandoned` after a panic, timeouts, the limits on connections, and shutdown.
