@@ -1,9 +1,11 @@
 // These tests run the real main on a simulated network and clock, so a wait takes no time and a
 // race can be repeated.
 import json
+import shared_state
 import tasks
 import server/scenarios { checkpoint, send_sigterm, wait, write_bytes }
 import ./grid { Description, Name }
+import ./outage
 import ./protocol { Message, Request, SweepRequest, WhatIf }
 import ./report { Report }
 import ./samples { triangle, valley }
@@ -436,5 +438,44 @@ test "studies that race a snapshot end once, with the truth about their own netw
 
       expect heard.all(earlier => earlier is :started(_) | :checked(_))
     }
+  })
+}
+
+// ---- Studies that take time
+
+// The real listener, with a worker that takes ten minutes over each job.
+fn slow_main() -> u8 {
+  with Shared = state.new() {
+    has_listened = listener.serve(
+      "127.0.0.1",
+      8090,
+      talk.options,
+      _ => {},
+      connection => talk.handle_connection(edit connection),
+      talk.send_goodbye,
+      background: work_slowly,
+    )
+    if has_listened { 0 } else { 1 }
+  }
+}
+
+fn work_slowly() {
+  tasks.workers(
+    max_tasks: 1,
+    () => state.job_ready.wait_for_item(() => shared_state.read(Shared, room => room.next_job())),
+    job => if tasks.sleep(10m) is :woke {
+      outcome = outage.check(job.grid, job.line)
+      shared_state.change(Shared, (room, tx) => room.finish_job(edit tx, job.study, outcome))
+    },
+  )
+}
+
+test "a console that listens to its sweeps for over an hour gets their verdicts" with scenarios {
+  scenarios.run(slow_main, () => {
+    _ = load("a", valley())
+    for _ in 0..2 { _ = send("a", sweep_all) }
+    wait(2h)
+    heard = messages(receive("a"))
+    expect sweep_results(heard).size == 10 and heard.last() is some(:verdict(_))
   })
 }
