@@ -479,3 +479,38 @@ test "a console that listens to its sweeps for over an hour gets their verdicts"
     expect sweep_results(heard).size == 10 and heard.last() is some(:verdict(_))
   })
 }
+
+type Move = sweep | ask | listen | be_superseded
+type Moves = List<Move> where it.size <= 5
+
+test "a console is idle only once it has been owed nothing for an hour" (moves: Moves)
+    with scenarios {
+  set_time_limit(120s)
+  scenarios.run(slow_main, () => {
+    _ = load("a", valley())
+    var owed = 0, quiet = 0s, turn = 0
+    loop {
+      move = moves.get(turn) else :listen
+      turn += 1
+      if move is :be_superseded { _ = load("instructor", valley()) }
+      if move is :sweep | :ask { owed += 1 }
+      early = exchange("a", match move {
+        :sweep => "{sweep_all}\n"
+        :ask => "{what_if("dam-town")}\n"
+        :listen | :be_superseded => ""
+      })
+
+      wait(13m, jumps: 4)
+      heard = messages(early + receive("a"))
+      quiet = if owed > 0 { 0s } else { quiet + 13m }
+      owed -= heard.count(message => message is :answer(_) | :verdict(_) | :superseded(_))
+      if heard.last() is some(:closing(closing)) {
+        // The hour began at some time in the turn before the quiet ones.
+        expect closing.reason is :idle and owed == 0 and quiet + 13m >= 1h
+        break
+      }
+
+      expect quiet < 1h and turn < 50
+    }
+  })
+}
