@@ -37,7 +37,8 @@ SPEC.md leaves these open. Each is followed by what the server does today.
 - A console's next request is read only once its what-if has been answered or superseded.
 - A console that falls behind with its reading has its sweeps paused, and loses no results. It's
   dropped if it then reads nothing for a minute.
-- A console is also dropped if it sends nothing for an hour, or takes a minute over one request.
+- A console is also dropped after an hour with no request and no study running, or if it takes a
+  minute over one request.
 - When all 100 seats are taken, a newcomer is turned away, unless it can have the seat of a console
   that has been connected for some seconds and has never sent a request.
 - A console that disconnects loses its studies, and the snapshot stays. One that closes only its

@@ -12,10 +12,11 @@ import ./state { Shared, State, posted_to }
 import ./study { ConsoleId }
 
 const max_request_size = 1 << 20
+const max_idle = 1h  // A trainee may study one answer for a long time.
 
 pub const options: listener.Options = listener.Options {
   max_connections: 100,
-  idle_timeout: 1h,  // A trainee may study one answer for a long time.
+  idle_timeout: max_idle,
   read_timeout: 60s,
   request_read_timeout: 60s,
   shutdown_timeout: 4s,
@@ -44,13 +45,7 @@ pub fn handle_connection(edit connection: listener.Connection) {
 
 fn serve_requests(edit connection: listener.Connection, console: ConsoleId) {
   loop {
-    deliver(edit connection, console)
-    connection.mark_idle()
-    line = connection.read_line_or(
-      max_request_size,
-      posted_to(console),
-      () => has_messages(console),
-    ) else continue
+    line = next_line(edit connection, console)
     if line.trim().is_empty() { continue }
     request = json.decode_strict<Request>(line) catch e {
       // The client may be speaking some other protocol, so nothing more that it says is trusted.
@@ -63,6 +58,30 @@ fn serve_requests(edit connection: listener.Connection, console: ConsoleId) {
 
     // A what-if is answered before the next request is read, so no console can fill the queue.
     deliver_while(edit connection, console, state => state.is_asking(console))
+  }
+}
+
+// Sends messages as they come, until the console has sent a whole line.
+fn next_line(edit connection: listener.Connection, console: ConsoleId) -> List<u8> {
+  silent_since = Clock.monotonic()
+  loop {
+    deliver(edit connection, console)
+    connection.mark_idle()
+
+    // The listener counts all of the silence, but time spent waiting for results isn't idle.
+    is_waiting = shared_state.read(Shared, state => state.has_studies(console))
+    connection.idle_timeout = if is_waiting {
+      forever
+    } else {
+      Clock.monotonic() - silent_since + max_idle
+    }
+
+    line = connection.read_line_or(
+      max_request_size,
+      posted_to(console),
+      () => has_messages(console),
+    ) else continue
+    return line
   }
 }
 
