@@ -399,6 +399,15 @@ test "a console that stops reading loses nothing for a minute, and then gets no 
   })
 }
 
+test "a console that's behind with its reading can still send a large snapshot" with scenarios {
+  with_server(() => {
+    _ = load("a", congested_ring())
+    start = start_long_sweep("a")
+    rest = send("a", snapshot(triangle()).pad_end(each(100_000, 1 << 20)))
+    expect messages(start + rest) is [.., :superseded(_), :loaded(_)]
+  })
+}
+
 test "a request that's half sent survives the results that arrive meanwhile" with scenarios {
   with_server(() => {
     _ = load("a", triangle())
