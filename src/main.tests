@@ -408,6 +408,38 @@ test "a console that's behind with its reading can still send a large snapshot" 
   })
 }
 
+type RequestKind = snapshot | what_if | sweep | mistake
+type Batch = List<RequestKind> where 1 <= it.size <= 6
+
+test "a console may write 1 MiB of any requests before it reads, and each gets its reply" (
+  batch: Batch,
+  is_behind: Bool,
+) with scenarios {
+  set_time_limit(120s)
+  with_server(() => {
+    _ = load("a", congested_ring())
+    start = if is_behind { start_long_sweep("a") } else { Text("") }
+    requests = batch.map(kind => match kind {
+      :snapshot => snapshot(congested_ring())
+      :what_if => what_if("0-1")
+      :sweep => sweep_of(List.filled_by(15, i => "{i}-{i + 1}"))
+      :mistake => what_if("moon")
+    })
+
+    size = (1 << 20) / batch.size - 1
+    heard = messages(start + send("a", requests.map(request => request.pad_end(size)).join("\n")))
+    replies = heard.filter_map(message => match message {
+      :loaded(_) => some(RequestKind.snapshot)
+      :answer(_) => some(RequestKind.what_if)
+      :started(_) => some(RequestKind.sweep)
+      :error(_) => some(RequestKind.mistake)
+      else => none
+    })
+
+    expect replies == (if is_behind { [RequestKind.sweep] + batch } else { batch })
+  })
+}
+
 test "a request that's half sent survives the results that arrive meanwhile" with scenarios {
   with_server(() => {
     _ = load("a", triangle())
