@@ -36,7 +36,8 @@ SPEC.md leaves these open. Each is followed by what the server does today.
   are still delivered, ahead of the `superseded`, and carry their own snapshot's number.
 - A console's next request is read only once its what-if has been answered or superseded.
 - A console that falls behind with its reading has its sweeps paused, and loses no results. It's
-  dropped if it then reads nothing for a minute.
+  dropped if it then reads nothing for a minute. It can still write 1 MiB of requests, which are
+  taken up once it reads again.
 - A console is also dropped after an hour with no request and no study running, or if it takes a
   minute over one request.
 - When all 100 seats are taken, a newcomer is turned away, unless it can have the seat of a console

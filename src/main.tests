@@ -1,7 +1,9 @@
 // These tests run the real main on a simulated network and clock, so a wait takes no time and a
 // race can be repeated.
 import json
+import net
 import shared_state
+import streams
 import tasks
 import server/scenarios { checkpoint, send_sigterm, wait, write_bytes }
 import ./grid { Description, Name }
@@ -344,14 +346,42 @@ fn start_long_sweep(console: Str) -> Text {
   start.bytes().utf8_lossy()
 }
 
+// A console that reads only when it's told to. A scene's own connections read after each write.
+type Reader { socket: net.Conn, lines: streams.LineReader }
+
+fn Reader.new() -> Reader {
+  Reader {
+    socket: net.connect("127.0.0.1", 8090),
+    lines: streams.LineReader.new_fail_fast(1 << 20),
+  }
+}
+
+fn Reader.send(self, request: Str) { @socket.add("{request}\n") }
+
+fn Reader.next(edit self) -> Message? {
+  if @socket.next_line(edit @lines) { json.decode<Message>(@lines.line()) } else { none }
+}
+
+// Reads until the server closes the connection.
+fn Reader.rest(edit self) -> List<Message> {
+  var heard = List<Message>()
+  while @next() is some(message) { heard.push(message) }
+  heard
+}
+
 test "a what-if overtakes the sweep of a console that's behind with its reading" with scenarios {
   with_server(() => {
-    _ = load("a", congested_ring())
-    start = start_long_sweep("a")
+    _ = load("instructor", congested_ring())
+    var console = Reader()
+    console.send(sweep_all)
+    wait(1s)
     expect messages(send("b", what_if("0-1"))) is [:answer(_)]
 
-    replies = messages(start + send("a", what_if("0-1")))
-    expect replies.find_where(reply => reply is :answer(_)) is some(at) and at < 40
+    console.send(what_if("0-1"))
+    Net.shutdown(console.socket)
+    wait(1s)
+    replies = console.rest()
+    expect replies.find_where(reply => reply is :answer(_)) is some(at) and at < 20
     expect replies.size == 103 and replies.last() is some(:verdict(end)) and end.failed == 100
   })
 }

@@ -12,6 +12,7 @@ import ./state { Shared, State, posted_to }
 import ./study { ConsoleId }
 
 const max_request_size = 1 << 20
+const max_read_ahead = max_request_size + "\r\n".size
 const max_idle = 1h  // A trainee may study one answer for a long time.
 
 pub const options: listener.Options = listener.Options {
@@ -125,7 +126,11 @@ fn has_messages(console: ConsoleId) -> Bool {
 
 fn deliver(edit connection: listener.Connection, console: ConsoleId) {
   messages = shared_state.change(Shared, (state, tx) => state.take_messages(edit tx, console))
-  for message in messages { connection.send(message.line()) }
+
+  // The console may not read until it has finished writing a request.
+  for message in messages {
+    connection.send_while_reading(message.line(), max_read_ahead)
+  }
 }
 
 // Sends messages as they come, without taking up another request.
@@ -135,7 +140,6 @@ fn deliver_while(
   expects_more: pure fn(State) -> Bool,
 ) {
   while shared_state.read(Shared, state => expects_more(state) or state.has_messages(console)) {
-    connection.flush()
     _ = connection.wait_for(posted_to(console), forever, () => has_messages(console))
     deliver(edit connection, console)
   }
