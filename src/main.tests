@@ -331,11 +331,11 @@ test "a shutdown doesn't wait for an idle console" with scenarios {
 // Work takes no time in a scene. So these tests hold a sweep up by leaving its results unread.
 
 // A ring whose every failure overloads nearly every line, so that its results fill a connection.
-fn congested_ring() -> Description {
+fn congested_ring(size: Size = 100) -> Description {
   Description {
     slack: "0",
-    stations: List.filled_by(100, i => grid.Station { name: "{i}", demand_mw: 10 }),
-    lines: List.filled_by(100, i => samples.line("{i}-{(i + 1) % 100}", 1.0, 1)),
+    stations: List.filled_by(size, i => grid.Station { name: "{i}", demand_mw: 10 }),
+    lines: List.filled_by(size, i => samples.line("{i}-{(i + 1) % size}", 1.0, 1)),
   }
 }
 
@@ -383,6 +383,28 @@ test "a what-if overtakes the sweep of a console that's behind with its reading"
     replies = console.rest()
     expect replies.find_where(reply => reply is :answer(_)) is some(at) and at < 20
     expect replies.size == 103 and replies.last() is some(:verdict(end)) and end.failed == 100
+  })
+}
+
+// Reads more slowly than the server works, and returns how many results came before the reply.
+fn Reader.results_before_reply(edit self, request: Str) -> Int {
+  @send(request)
+  var results = 0
+  while @next() is some(:checked(_) | :verdict(_) | :superseded(_)) {
+    results += 1
+    wait(10ms)
+  }
+
+  results
+}
+
+test "a slow reader's second what-if overtakes its sweep, as its first did" with scenarios {
+  with_server(() => {
+    _ = load("instructor", congested_ring(300))
+    var console = Reader()
+    _ = console.results_before_reply(sweep_all)
+    wait(1s)
+    for _ in 0..2 { expect console.results_before_reply(what_if("0-1")) < 20 }
   })
 }
 
