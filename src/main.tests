@@ -390,12 +390,12 @@ test "a what-if overtakes the sweep of a console that's behind with its reading"
 fn Reader.results_before_reply(edit self, request: Str) -> Int {
   @send(request)
   var results = 0
-  while @next() is some(:checked(_) | :verdict(_) | :superseded(_)) {
+  loop {
+    message = @next() else panic("there was no reply")
+    if message is :loaded(_) | :answer(_) | :started(_) | :error(_) { return results }
     results += 1
     wait(10ms)
   }
-
-  results
 }
 
 test "a slow reader's second what-if overtakes its sweep, as its first did" with scenarios {
@@ -463,6 +463,15 @@ test "a console that's behind with its reading can still send a large snapshot" 
 type RequestKind = snapshot | what_if | sweep | mistake
 type Batch = List<RequestKind> where 1 <= it.size <= 6
 
+fn RequestKind.request(self, ring: Description) -> Text {
+  match self {
+    :snapshot => snapshot(ring)
+    :what_if => what_if("0-1")
+    :sweep => sweep_of(ring.lines[..15].map(line => line.name))
+    :mistake => what_if("moon")
+  }
+}
+
 test "a console may write 1 MiB of any requests before it reads, and each gets its reply" (
   batch: Batch,
   is_behind: Bool,
@@ -471,13 +480,7 @@ test "a console may write 1 MiB of any requests before it reads, and each gets i
   with_server(() => {
     _ = load("a", congested_ring())
     start = if is_behind { start_long_sweep("a") } else { Text("") }
-    requests = batch.map(kind => match kind {
-      :snapshot => snapshot(congested_ring())
-      :what_if => what_if("0-1")
-      :sweep => sweep_of(List.filled_by(15, i => "{i}-{i + 1}"))
-      :mistake => what_if("moon")
-    })
-
+    requests = batch.map(kind => kind.request(congested_ring()))
     size = (1 << 20) / batch.size - 1
     heard = messages(start + send("a", requests.map(request => request.pad_end(size)).join("\n")))
     replies = heard.filter_map(message => match message {
@@ -489,6 +492,25 @@ test "a console may write 1 MiB of any requests before it reads, and each gets i
     })
 
     expect replies == (if is_behind { [RequestKind.sweep] + batch } else { batch })
+  })
+}
+
+test "no request waits for a sweep, but only for the results that are already on their way" (
+  batch: Batch,
+  is_padded: Bool,
+) with scenarios {
+  set_time_limit(120s)
+  with_server(() => {
+    network = congested_ring(300)
+    _ = load("instructor", network)
+    var console = Reader(), is_sweeping = false
+    for kind in batch {
+      if not is_sweeping { _ = console.results_before_reply(sweep_all) }
+      is_sweeping = kind is not :snapshot
+      wait(1s)
+      request = kind.request(network).pad_end(if is_padded { 200_000 } else { 0 })
+      expect console.results_before_reply(request) < 30
+    }
   })
 }
 
