@@ -41,6 +41,7 @@ pub fn handle_connection(edit connection: listener.Connection) {
   serve_requests(edit connection, console) catch :closed {
     // The console may have closed only its sending side. If it has gone, a send will fail.
     deliver_while(edit connection, console, state => state.has_studies(console))
+    deliver(edit connection, console)
   }
 }
 
@@ -133,13 +134,14 @@ fn deliver(edit connection: listener.Connection, console: ConsoleId) {
   }
 }
 
-// Sends messages as they come, without taking up another request.
+// Sends messages as they come, without taking up another request. It may leave some in the outbox,
+// which a sweep can refill faster than a console reads.
 fn deliver_while(
   edit connection: listener.Connection,
   console: ConsoleId,
   expects_more: pure fn(State) -> Bool,
 ) {
-  while shared_state.read(Shared, state => expects_more(state) or state.has_messages(console)) {
+  while shared_state.read(Shared, state => expects_more(state)) {
     _ = connection.wait_for(posted_to(console), forever, () => has_messages(console))
     deliver(edit connection, console)
   }
