@@ -629,3 +629,16 @@ test "a console is idle only once it has been owed nothing for an hour" (moves: 
     }
   })
 }
+
+test "a console that's hearing its sweep out is told of a shutdown" with scenarios {
+  scenarios.run(slow_main, () => {
+    _ = load("instructor", valley())
+    var console = Reader()
+    console.send(sweep_all)
+    Net.shutdown(console.socket)
+    wait(15m)
+    send_sigterm()
+    expect console.rest() is [:started(_), :checked(_), :closing(closing)]
+      and closing.reason is :shutdown
+  })
+}
