@@ -642,3 +642,42 @@ test "a console that's hearing its sweep out is told of a shutdown" with scenari
       and closing.reason is :shutdown
   })
 }
+
+test "whatever a console is waiting for, a shutdown ends with a notice and no verdict"
+    with scenarios {
+  scenarios.run(slow_main, () => {
+    _ = load("instructor", valley())
+    var console = Reader()
+    console.send(sweep_all)
+    wait(1s)
+    console.socket.add(each("", "{sweep_all}\n", "{what_if("dam-town")}\n"))
+    is_half_closed = each(true, false)
+    if is_half_closed { Net.shutdown(console.socket) }
+    wait(each(1s, 15m, 25m), jumps: 10)
+    if not is_half_closed { console.socket.add(each("", `{"type":`)) }
+    send_sigterm()
+    var heard = console.rest()
+    expect heard.pop() is some(:closing(closing)) and closing.reason is :shutdown
+    expect heard.all(earlier => earlier is :started(_) | :checked(_) | :answer(_))
+  })
+}
+
+test "a shutdown lets a slow reader have the results on their way, and then the notice"
+    with scenarios {
+  with_server(() => {
+    _ = load("instructor", congested_ring(300))
+    var console = Reader(), last: Message? = none
+    console.send(sweep_all)
+    if each(true, false) { Net.shutdown(console.socket) }
+    wait(1s)
+    tasks.all(() => {
+      // A reset ends the reading, as a close does.
+      while (console.next() catch _ { none }) is some(message) {
+        last = message
+        _ = tasks.sleep(50ms)
+      }
+    }, send_sigterm)
+
+    expect last is some(:closing(closing)) and closing.reason is :shutdown
+  })
+}
