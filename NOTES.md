@@ -44,3 +44,4 @@ SPEC.md leaves these open. Each is followed by what the server does today.
   that has been connected for some seconds and has never sent a request.
 - A console that disconnects loses its studies, and the snapshot stays. One that closes only its
   sending side hears its sweeps out, but a last request with no newline is ignored.
+- A shutdown doesn't wait for sweeps. Each console that's reading gets a `closing` instead.

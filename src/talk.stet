@@ -38,11 +38,18 @@ fn leave(console: ConsoleId) {
 pub fn handle_connection(edit connection: listener.Connection) {
   seat = Seat { console: shared_state.change(Shared, (state, _) => state.join()) }
   console = seat.console
-  serve_requests(edit connection, console) catch :closed {
-    // The console may have closed only its sending side. If it has gone, a send will fail.
-    deliver_while(edit connection, console, state => state.has_studies(console))
-    deliver(edit connection, console)
+  serve_requests(edit connection, console) catch :closed { hear_out(edit connection, console) }
+}
+
+// The console may have closed only its sending side. If it has gone, a send will fail.
+fn hear_out(edit connection: listener.Connection, console: ConsoleId) {
+  while has_studies(console) {
+    // It's usually a read that notices a shutdown, and there are no more of those.
+    if listener.is_draining() { fail listener.EndReason.draining }
+    deliver_next(edit connection, console)
   }
+
+  deliver(edit connection, console)
 }
 
 fn serve_requests(edit connection: listener.Connection, console: ConsoleId) {
@@ -59,7 +66,10 @@ fn serve_requests(edit connection: listener.Connection, console: ConsoleId) {
     handle_request(console, request) catch Refusal(refusal) { refuse(console, refusal) }
 
     // A what-if is answered before the next request is read, so no console can fill the queue.
-    deliver_while(edit connection, console, state => state.is_asking(console))
+    // This mustn't wait for an empty outbox, which a sweep can refill faster than a console reads.
+    while shared_state.read(Shared, state => state.is_asking(console)) {
+      deliver_next(edit connection, console)
+    }
   }
 }
 
@@ -68,11 +78,9 @@ fn next_line(edit connection: listener.Connection, console: ConsoleId) -> List<u
   silent_since = Clock.monotonic()
   loop {
     deliver(edit connection, console)
-    connection.mark_idle()
 
     // The listener counts all of the silence, but time spent waiting for results isn't idle.
-    is_waiting = shared_state.read(Shared, state => state.has_studies(console))
-    connection.idle_timeout = if is_waiting {
+    connection.idle_timeout = if has_studies(console) {
       forever
     } else {
       Clock.monotonic() - silent_since + max_idle
@@ -121,6 +129,10 @@ fn refuse(console: ConsoleId, refusal: Refusal) {
   shared_state.change(Shared, (state, tx) => state.post(edit tx, console, :error(refusal)))
 }
 
+fn has_studies(console: ConsoleId) -> Bool {
+  shared_state.read(Shared, state => state.has_studies(console))
+}
+
 fn has_messages(console: ConsoleId) -> Bool {
   shared_state.read(Shared, state => state.has_messages(console))
 }
@@ -132,19 +144,13 @@ fn deliver(edit connection: listener.Connection, console: ConsoleId) {
   for message in messages {
     connection.send_while_reading(message.line(), max_read_ahead)
   }
+
+  connection.mark_idle()
 }
 
-// Sends messages as they come, without taking up another request. It may leave some in the outbox,
-// which a sweep can refill faster than a console reads.
-fn deliver_while(
-  edit connection: listener.Connection,
-  console: ConsoleId,
-  expects_more: pure fn(State) -> Bool,
-) {
-  while shared_state.read(Shared, state => expects_more(state)) {
-    _ = connection.wait_for(posted_to(console), forever, () => has_messages(console))
-    deliver(edit connection, console)
-  }
+fn deliver_next(edit connection: listener.Connection, console: ConsoleId) {
+  _ = connection.wait_for(posted_to(console), forever, () => has_messages(console))
+  deliver(edit connection, console)
 }
 
 fn goodbye(reason: CloseReason) -> Text { Message.closing(Closing { reason }).line() }
