@@ -28,6 +28,15 @@ test "a lightly loaded line comes before a busy one, if its loss does more harm"
   expect worst_first(intact(network)).last() == some(2)
 }
 
+test "a harmless short line in a long ring comes after the losses that overload" {
+  var network = samples.chain(20, 100)
+  for edit line in network.lines { line.reactance = 1e6 }
+  network.lines.push(samples.line("19-0", 1e-6))
+  network.stations.push(grid.Station { name: "town", demand_mw: 100 })
+  for name in ["0-town", "0-town-2"] { network.lines.push(samples.line(name, 1.0, 60)) }
+  expect worst_first(intact(network))[..2] == [20, 21]
+}
+
 // The true harm of a loss, from a full check.
 fn harm(outcome: Outcome) -> (Bool, F64) {
   dark = outcome.stations_cut_off()
