@@ -1,4 +1,5 @@
-import ./grid { Description }
+import random
+import ./grid { Description, Mw }
 import ./samples { Sketch, valley }
 
 fn intact(description: Description) -> Outcome {
@@ -52,15 +53,35 @@ fn harm(outcome: Outcome) -> (Bool, F64) {
   (false, worst)
 }
 
-test "the order agrees with full checks, if reactances are within a hundredfold" (parts: Sketch) {
-  var network = samples.sketch(parts)
-  for edit line in network.lines { line.reactance = line.reactance.pow(1.0 / 6.0) }
+fn expect_worst_first(network: Description) {
   before = intact(network)
   harms = worst_first(before).map(lost => harm(outage.check(before.grid, lost)))
   for at in 1..harms.size {
     (splits, megawatts) = harms[at]
     expect harms[at - 1] >= (splits, megawatts - 0.001)
   }
+}
+
+test "the order agrees with full checks" (parts: Sketch) {
+  var network = samples.sketch(parts)
+  expect_worst_first(network)
+
+  // Reactances within a hundredfold spread a flow over more lines.
+  for edit line in network.lines { line.reactance = line.reactance.pow(1.0 / 6.0) }
+  expect_worst_first(network)
+}
+
+test "the order agrees with full checks on long rings, whatever the reactances" (seed: u32) {
+  var rng = random.new(seed)
+  size = 10 + rng.below(40)
+  stations = List.filled_by(size, i => grid.Station { name: "{i}", demand_mw: Mw(rng.below(20)) })
+  lines = List.filled_by(size + rng.below(4), i => {
+    step = if i < size { 1 } else { 1 + rng.below(size - 1) }
+    reactance = [1e-6, 1e-3, 0.3, 1e6, 1e6][rng.below(5)]
+    samples.line("{i % size}-{(i + step) % size}-{i}", reactance, Mw(rng.below(300)))
+  })
+
+  expect_worst_first(Description { slack: "0", stations, lines })
 }
 
 test "every line is ranked once, whatever the reactances" (parts: Sketch) {
