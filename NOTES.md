@@ -29,8 +29,7 @@ SPEC.md leaves these open. Each is followed by what the server does today.
 - Lines may run in parallel, but not from a station to itself. Names are compared byte for byte.
 - A field that the protocol doesn't have is an error, so a misspelled demand isn't taken for 0.
 - A sweep checks a repeated line once, and goes on to its end after a failure has failed.
-- The order of a sweep is less reliable where reactances differ by many powers of ten. Its results
-  aren't affected.
+- Where reactances differ by many powers of ten, a snapshot can take as long to load as to sweep.
 - Sweeps take turns, one failure at a time. An unbroken stream of what-ifs holds them all up.
 - Even a snapshot that's the same as the last supersedes unfinished studies. Results from before it
   are still delivered, ahead of the `superseded`, and carry their own snapshot's number.

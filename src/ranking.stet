@@ -5,8 +5,9 @@ import ./grid { Grid }
 import ./islands
 import ./outage { Outcome }
 
-// Below this, the share of a transfer that avoids a line may be nothing but rounding error.
-const least_detour_share = 1e-13
+// An estimate's rounding error grows with the reactance around the lost line's loop, divided by the
+// network's least reactance. Beyond this ratio, the flows are solved in full.
+const max_spread = 1e9
 
 // Returns every line. Those whose loss splits the network come first, by the demand that's cut
 // off. The rest follow by how far over its limit the worst line is expected to go.
@@ -55,21 +56,33 @@ fn demand_cut_off(intact: Outcome, lost: Size) -> F64? {
   demand
 }
 
-// Uses line outage distribution factors. To the other lines, losing a line looks like a transfer
-// between its ends that's just large enough for the line to be carrying all of it.
 fn expected_excess(intact: Outcome, reduction: Reduction, lost: Size) -> F64 {
-  lost_line = intact.grid.lines[lost]
-  angles = reduction.transfer_angles(lost_line.from, lost_line.to)
-  detour_share = 1.0 - (angles[lost_line.from] - angles[lost_line.to]) / lost_line.reactance
-  if detour_share < least_detour_share { return F64.infinity() }  // In doubt, check it early.
-
-  transfer = F64(intact.flows[lost]) / detour_share
+  flows = expected_flows(intact, reduction, lost)
   var worst = -F64.infinity()
   for at, line in intact.grid.lines {
-    if at == lost { continue }
-    change = transfer * (angles[line.from] - angles[line.to]) / line.reactance
-    worst = max(worst, (F64(intact.flows[at]) + change).abs() - F64(line.limit_mw))
+    if at != lost { worst = max(worst, flows[at].abs() - F64(line.limit_mw)) }
   }
 
   worst
+}
+
+// Uses line outage distribution factors. To the other lines, losing a line looks like a transfer
+// between its ends that's just large enough for the line to be carrying all of it.
+fn expected_flows(intact: Outcome, reduction: Reduction, lost: Size) -> List<F64> {
+  lines = intact.grid.lines
+  lost_line = lines[lost]
+  angles = reduction.transfer_angles(lost_line.from, lost_line.to)
+  detour_share = 1.0 - (angles[lost_line.from] - angles[lost_line.to]) / lost_line.reactance
+
+  // The loop's reactance is the line's divided by detour_share, which may have rounded to 0.
+  least_reactance = lines.map(line => F64(line.reactance)).min() else panic("there's a lost line")
+  if lost_line.reactance > detour_share * least_reactance * max_spread {
+    return flow.solve(intact.grid, List.filled_by(lines.size, at => at != lost))
+  }
+
+  transfer = F64(intact.flows[lost]) / detour_share
+  List.filled_by(lines.size, at => {
+    line = lines[at]
+    F64(intact.flows[at]) + transfer * (angles[line.from] - angles[line.to]) / line.reactance
+  })
 }

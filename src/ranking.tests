@@ -74,9 +74,10 @@ test "the order agrees with full checks" (parts: Sketch) {
 test "the order agrees with full checks on long rings, whatever the reactances" (seed: u32) {
   var rng = random.new(seed)
   size = 10 + rng.below(40)
+  reach = [1, 2, size - 1][rng.below(3)]
   stations = List.filled_by(size, i => grid.Station { name: "{i}", demand_mw: Mw(rng.below(20)) })
-  lines = List.filled_by(size + rng.below(4), i => {
-    step = if i < size { 1 } else { 1 + rng.below(size - 1) }
+  lines = List.filled_by(size + rng.below(12), i => {
+    step = if i < size { 1 } else { 1 + rng.below(reach) }
     reactance = [1e-6, 1e-3, 0.3, 1e6, 1e6][rng.below(5)]
     samples.line("{i % size}-{(i + step) % size}-{i}", reactance, Mw(rng.below(300)))
   })

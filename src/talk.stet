@@ -23,7 +23,8 @@ pub const options: listener.Options = listener.Options {
   shutdown_timeout: 4s,
   files_per_connection: 0,
   memory_per_connection: 2 * max_request_size,
-  limits: tasks.Limits { cpu: :per_slice(10s), memory: 32 * max_request_size },
+  // At worst, ranking a snapshot's lines is as much work as a whole sweep.
+  limits: tasks.Limits { cpu: :per_slice(60s), memory: 32 * max_request_size },
 }
 
 // However the connection ends, even in a panic, its Seat is dropped, and that ends its studies.
