@@ -58,6 +58,9 @@ pub type State {
     }
   }
 
+  // A console's number is never given out again.
+  claim every method { @last_console >= old @last_console }
+
 fn State.visit_tables(edit self, edit visitor: Visitor) { @outboxes.visit(edit visitor) }
 
 pub fn new() -> SharedState<State> { shared_state.new(State {}, State.visit_tables) }
@@ -65,6 +68,9 @@ pub fn new() -> SharedState<State> { shared_state.new(State {}, State.visit_tabl
 // ---- Consoles
 
 pub fn State.join(edit self) -> ConsoleId {
+  claim old @last_console < Int(result) <= @last_console
+  claim @spares_others(old self, result) and identical(@studies, old @studies)
+
   @last_console += 1
   console = ConsoleId(@last_console)
   @outboxes.put(console, [])
@@ -73,7 +79,7 @@ pub fn State.join(edit self) -> ConsoleId {
 
 pub fn State.leave(edit self, console: ConsoleId) {
   claim identical(@studies, (old @studies).filter(study => study.console != console))
-  claim not @outboxes.has(console)
+  claim not @outboxes.has(console) and @spares_others(old self, console)
 
   @studies.retain(study => study.console != console)
   @outboxes.remove(console)
@@ -90,9 +96,13 @@ spec fn State.outbox(self, console: ConsoleId) -> [Frozen<Message>] {
 spec fn State.has_posted(self, earlier: State, console: ConsoleId, messages: [Message]) -> Bool {
   before = earlier.outbox(console)
   identical(@outbox(console), before + messages.map(message => Frozen.of(message)))
-    and every other: ConsoleId {
-      other == console or identical(@outbox(other), earlier.outbox(other))
-    }
+    and @spares_others(earlier, console)
+}
+
+spec fn State.spares_others(self, earlier: State, console: ConsoleId) -> Bool {
+  every other: ConsoleId {
+    other == console or identical(@outbox(other), earlier.outbox(other))
+  }
 }
 
 pub fn State.post(edit self, edit tx: Tx, console: ConsoleId, take message: Message) {
@@ -107,9 +117,7 @@ pub fn State.has_messages(self, console: ConsoleId) -> Bool { not @outboxes.at(c
 
 pub fn State.take_messages(edit self, edit tx: Tx, console: ConsoleId) -> Outbox {
   claim identical(result, (old self).outbox(console)) and @outbox(console).is_empty()
-  claim every other: ConsoleId {
-    other == console or identical(@outbox(other), (old self).outbox(other))
-  }
+  claim @spares_others(old self, console) and identical(@studies, old @studies)
 
   tx.wake_all(job_ready)  // The console's sweeps may have been paused.
   replace(edit @outboxes.at_to_edit(console), [])
@@ -127,6 +135,11 @@ pub fn State.load(edit self, edit tx: Tx, console: ConsoleId, snapshot: Snapshot
     and loaded.result.tells_of(snapshot.intact)
     and loaded.result.shows_every_flow(snapshot.intact)
 
+  // Nothing that was waiting is lost, and no result or verdict is added.
+  claim every reader: ConsoleId {
+    adds_only_notices(@outbox(reader), (old self).outbox(reader))
+  }
+
   unfinished = replace(edit @studies, [])
   @snapshot = snapshot
   @snapshot_number += 1
@@ -141,6 +154,16 @@ pub fn State.load(edit self, edit tx: Tx, console: ConsoleId, snapshot: Snapshot
   }
 
   @post(edit tx, console, protocol.loaded(@snapshot_number, snapshot.intact))
+}
+
+spec fn adds_only_notices(outbox: [Frozen<Message>], before: [Frozen<Message>]) -> Bool {
+  outbox.size >= before.size and every at, message in outbox {
+    if at < before.size {
+      identical(message, before[at])
+    } else {
+      message is :superseded(_) | :loaded(_)
+    }
+  }
 }
 
 spec fn State.is_told_superseded(self, study: Study) -> Bool {
@@ -159,6 +182,7 @@ pub fn State.ask(edit self, edit tx: Tx, console: ConsoleId, line_name: Str) fai
     @added_study(old self, console) is some(study)
       and study.work is :what_if(grid, line)
       and grid.lines[line].name == line_name
+      and @has_posted(old self, console, [])
   }
 
   grid = @current_snapshot().intact.grid
@@ -174,8 +198,9 @@ pub fn State.start_sweep(edit self, edit tx: Tx, console: ConsoleId, names: List
       and study.work is :sweep(sweep)
       and sweep.covers(names)
       and sweep.checked == 0
-      and @outbox(console).last() is some(:started(started))
-      and (started.study, started.snapshot) == (study.id, @snapshot_number)
+      and @has_posted(old self, console, [
+        :started(Started { study: study.id, snapshot: @snapshot_number, listed: sweep.lines.size }),
+      ])
   }
 
   snapshot = @current_snapshot()
@@ -192,11 +217,12 @@ pub fn State.start_sweep(edit self, edit tx: Tx, console: ConsoleId, names: List
     fail Refusal { code: :empty_sweep, message: "a sweep needs at least one line" }
   }
 
-  study = @add_study(edit tx, console, :sweep(Sweep(snapshot, listed)))
+  sweep = Sweep(snapshot, listed)
+  study = @add_study(edit tx, console, :sweep(sweep))
   @post(edit tx, console, :started(Started {
     study,
     snapshot: @snapshot_number,
-    listed: listed.size,
+    listed: sweep.lines.size,
   }))
 }
 
@@ -325,11 +351,12 @@ pub fn State.finish_job(edit self, edit tx: Tx, id: Int, outcome: Outcome) {
 
 // Ends a study whose job couldn't be done.
 pub fn State.abandon(edit self, edit tx: Tx, id: Int) {
+  claim if not (old @studies).any(study => study.id == id) { identical(self, old self) }
   claim every study in old @studies {
     if study.id == id {
-      not @studies.any(left => left.id == id)
-        and @outbox(study.console).last() is some(:abandoned(label))
-        and (label.study, label.snapshot) == (id, study.snapshot_number)
+      not @studies.any(left => left.id == id) and @has_posted(old self, study.console, [
+        :abandoned(StudyLabel { study: id, snapshot: study.snapshot_number }),
+      ])
     } else {
       any left in @studies { identical(left, study) }
     }
