@@ -1,5 +1,6 @@
 // A network that's ready to be studied.
 import ./grid { Description, Flaw }
+import ./islands
 import ./outage { Outcome }
 import ./ranking
 
@@ -15,6 +16,13 @@ pub type Snapshot {
 pub fn prepare(description: Description) -> Snapshot fails Flaw {
   claim if succeeds { result.intact.grid.matches(description) }
   claim if description.is_well_formed() { succeeds or fails :not_connected(_) }
+
+  // A network is refused as split only if it is.
+  claim every grid.build(_) returned built {
+    succeeds == every at in 0..built.stations.size { islands.is_connected(built, none, at) }
+  }
+
+  claim grid.build(description) called
 
   intact = Frozen.of(outage.check(Frozen.of(grid.build(description)), none))
   if intact.stations_cut_off() is [station, ..] { fail Flaw.not_connected(station.name) }

@@ -132,6 +132,7 @@ pub fn State.load(edit self, edit tx: Tx, console: ConsoleId, snapshot: Snapshot
   claim every study in old @studies { @is_told_superseded(study) }
   claim @outbox(console).last() is some(:loaded(loaded))
     and loaded.snapshot == @snapshot_number
+    and loaded.tolerance_mw == 0.001
     and loaded.result.tells_of(snapshot.intact)
     and loaded.result.shows_every_flow(snapshot.intact)
 

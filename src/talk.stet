@@ -110,6 +110,15 @@ fn handle_request(console: ConsoleId, request: Request) {
     sender == console and request is :sweep(sent) and names == sent.lines
   }
 
+  // No request is dropped: it's carried out, or else this fails.
+  claim if succeeds {
+    match request {
+      :snapshot(_) => State.load returned _
+      :what_if(_) => State.ask returned _
+      :sweep(_) => State.start_sweep returned _
+    }
+  }
+
   match request {
     :snapshot(description) => {
       computed = cores.compute(() => snapshot.prepare(description)) catch flaw {

@@ -4,7 +4,7 @@ import cores
 import shared_state
 import tasks
 import ./outage
-import ./state { Shared, job_ready }
+import ./state { Shared, State, job_ready }
 import ./study { Job }
 
 pub fn run() {
@@ -19,6 +19,11 @@ pub fn run() {
 }
 
 fn run_job(job: Job) {
+  // The study gets the outcome of its own job.
+  claim before State.finish_job(_, _, study, outcome) {
+    study == job.study and identical(outcome.grid, job.grid) and outcome.lost == some(job.line)
+  }
+
   // The server is stopping.
   outcome = cores.compute(() => outage.check(job.grid, job.line)) else return
   shared_state.change(Shared, (state, tx) => state.finish_job(edit tx, job.study, outcome))
