@@ -38,6 +38,22 @@ test "a harmless short line in a long ring comes after the losses that overload"
   expect worst_first(intact(network))[..2] == [20, 21]
 }
 
+test "an overload between short parallel lines in a long ring comes first" {
+  var network = samples.chain(4, 1_000_000)
+  for edit station in network.stations { station.demand_mw = 0 }
+  network.stations[3].demand_mw = 900_000
+  network.lines = [
+    samples.line("0-1", 1e6, 1_000_000),
+    samples.line("1-2", 1e-6, 674_990),
+    samples.line("1-2-2", 3e-6, 1_000_000),
+    samples.line("2-3", 1e6, 1_000_000),
+    samples.line("3-0", 3e5, 900_000),
+  ]
+
+  // Only the loss of the last line overloads another, by 10 MW.
+  expect worst_first(intact(network))[0] == 4
+}
+
 // The true harm of a loss, from a full check.
 fn harm(outcome: Outcome) -> (Bool, F64) {
   dark = outcome.stations_cut_off()

@@ -40,15 +40,16 @@ fn Client.receive(edit self, kind: Str) -> Text {
 fn long_name(number: Int) -> Text { number.zero_pad(64) }
 
 // Two rings that visit 500 stations in different orders, so that every station is near every other.
-fn largest_snapshot() -> Text {
+fn largest_snapshot(is_extreme: Bool = false) -> Text {
   stations = List.filled_by(500, i => `{"name":"` + long_name(i) + `","demand_mw":1000}`)
   lines = List.filled_by(1000, i => {
     to = if i < 500 { i + 1 } else { 37 * i + 11 }
+    reactance = if not is_extreme { F64(1 + i % 7) } else if i < 499 { 1e-6 } else { 1e6 }
     json.object()
       .put("name", long_name(i))
       .put("from", long_name(i % 500))
       .put("to", long_name(to % 500))
-      .put("reactance", 1 + i % 7)
+      .put("reactance", reactance)
       .put("limit_mw", 1_000_000)
       .finish()
   })
@@ -131,6 +132,13 @@ fn try_replies_in_order(port: net.Port) {
   for kind in ["answer", "error", "answer"] { _ = client.receive(kind) }
 }
 
+// With reactances from both extremes, ranking has to solve every failure in full.
+fn try_slowest_snapshot(port: net.Port) {
+  var client = Client(port)
+  client.send(largest_snapshot(is_extreme: true))
+  _ = client.receive("loaded")
+}
+
 fn try_long_request(port: net.Port) {
   var client = Client(port)
   client.send(sweep_all.pad_end((1 << 20) + 1))
@@ -149,6 +157,7 @@ fn main() {
   try_whole_sweep(port)
   try_replies_in_order(port)
   try_known_flows(port)
+  try_slowest_snapshot(port)
   try_long_request(port)
 
   // On Windows, :term is a kill.
