@@ -45,12 +45,15 @@ test "the balance check allows a kilowatt either way, and no more" {
 
 fn expect_kirchhoff(description: Description) {
   built = Frozen.of(grid.build(description))
+
+  // The model adds up its trees in floats, so it's only good to about 14 digits.
+  model_error = 1e-14 * F64(built.stations.sum(station => station.demand_mw))
   for lost in 0..built.lines.size {
     outcome = check(built, lost)
     supplied = kirchhoff.supplied(built, kirchhoff.lines_without(built, lost))
     for station, is_cut_off in outcome.is_cut_off { expect is_cut_off != supplied.has(station) }
     for at, wanted in kirchhoff.flows(built, lost) {
-      expect (F64(outcome.flows[at]) - wanted).abs() < 0.501e-6
+      expect (F64(outcome.flows[at]) - wanted).abs() < 0.501e-6 + model_error
     }
   }
 }
@@ -66,6 +69,27 @@ test "outcomes match the theorem for the largest demands too" (parts: Sketch) {
   }
 
   expect_kirchhoff(network)
+}
+
+test "a huge flow that's almost halfway between two watts is rounded to the nearer" {
+  stations = List.filled_by(5, i => Station {
+    name: "{i}",
+    demand_mw: Mw([0, 999_992, 0, 999_983, 999_985][i]),
+  })
+
+  lines = [
+    line("0-1", 100.0),
+    line("0-2", 1e3),
+    line("1-3", 1e3),
+    line("1-4", 10.0),
+    line("3-4", 1e4),
+    line("1-2", 1e6),
+    line("0-1-2"),
+    line("0-3", 1e-4),
+  ]
+
+  // In exact fractions, it's -2,996,783.413026499946 MW.
+  expect lose(Description { slack: "2", stations, lines }, "0-1-2").flows[1] == -2_996_783.413026
 }
 
 test "flows balance at the largest size and power, with reactances from both extremes" {
