@@ -85,6 +85,7 @@ They're about calls that return, so they don't rule out a panic.
 
 Proved, for every input:
 - **The network** that's studied is the one that was described, and no name in it is used twice.
+  It's refused as split only if it is.
 - **A study is of what was asked.** A what-if is of the line with exactly that name. A sweep is of
   the listed lines, or all of them, and checks none twice. Either one is accepted if there's a
   snapshot that has those lines, unless the sweep is empty or the console already has eight.
@@ -95,9 +96,11 @@ Proved, for every input:
 - **A result names** the lost line, exactly the stations with no such route, and exactly the lines
   over their limits, with their flows. Nothing flows among those stations or on the lost line.
 - **`loaded` and `answer` show every line's flow,** and those are the numbers that passed the
-  balance check below.
-- **Each job's result, and any verdict,** goes into the outbox of the console that asked and no
-  other. A message's JSON line reads back as that whole message.
+  balance check below, whose tolerance is the one that `loaded` states.
+- **Each result that the worker hands in, and any verdict,** goes into the outbox of the console
+  that asked and no other. A message's JSON line reads back as that whole message.
+- **Loading a snapshot, and starting or abandoning a study,** lose no waiting message, and add no
+  result or verdict. A console's joining, reading and leaving touch no other's outbox or studies.
 - **Loading a snapshot** leaves no older study running, and puts a `superseded` in the outbox for
   each. A result for a study that has ended is dropped.
 - **The next job** is the oldest what-if, while any is waiting. There's always a job for the worker
@@ -117,8 +120,11 @@ Only tested:
   are compared with a model based on Kirchhoff's theorem, and one of the largest size with flows
   that are known in advance.
 - The order among the splits, and among the other failures, and that sweeps take turns.
-- An isolated area's total generation and demand, and the `listed` count in `started`.
-- Reading requests, that a connected network is never refused as split, and what an `error` says.
+- An isolated area's total generation and demand.
+- Reading requests, and what an `error` says.
+- That a request is read promptly while a sweep is streaming, even to a slow console. A what-if can
+  only overtake once it has been read.
 - That messages get from the outbox to the console once and in order, and that nothing else is sent
   as a result or a verdict.
-- Waking the worker, `abandoned` after a panic, timeouts, the limits on connections, and shutdown.
+- That the worker wakes and hands in every result, or says `abandoned` after a panic.
+- Timeouts, the limits on connections, and shutdown.
