@@ -1,38 +1,24 @@
 # Notes
 
 ## Open questions
-SPEC.md leaves these open. Each is followed by what the server does today.
-
-- **Do consoles share one network?** Yes. The server is one control room, so a snapshot from any
-  console replaces the network for all of them. Nobody signs in.
-- **Which side of a split is "cut off"?** The side without the slack station, which each snapshot
-  names, even if that side is the larger. It goes dark, even if it has generators of its own.
-- **What if generation and demand differ?** The slack station makes up the difference, without
-  limit, and the results say by how much.
-- **Who states the tolerance?** The server does. It's 0.001 MW.
-- **Can a network be secure if it's overloaded before any line is lost?** No, even if every listed
-  failure passes.
-- **Does a split pass if it cuts off only stations with no demand?** No. Every split fails.
-- **May what-ifs hold sweeps up for good?** Yes, as a few consoles that ask without a pause do.
-  Sweeps could instead be given a small share of the turns.
-- **Is a new overload more trouble than one that was there already?** No. Only the worst line
-  counts, so beside a large standing overload, a loss that adds a smaller one may be checked last.
-  The order could instead go by how much worse each line gets.
-- **Does a console keep its seat before its first request?** Not if all 100 are taken. After some
-  seconds a newcomer can have it, and is otherwise turned away. It could be turned away always.
-- **Is a last request with no newline a request?** No. It's ignored, and gets no reply. It could
-  instead be answered, or refused with an error.
+None.
 
 ## Rules that must always hold
 1. I'm told "secure" only after every failure that I listed has been checked and has passed.
 2. When a failure splits the network, I'm told exactly which stations are cut off.
-3. The flows that I'm shown balance at every station, to within 0.001 MW.
+3. The flows that I'm shown balance at every station, to within the tolerance of 0.001 MW.
 4. Flow divides according to reactance, and I'm told of every line that's over its limit.
 5. Once a new snapshot is loaded, my unfinished studies end as superseded, and say nothing more.
-6. My what-if goes ahead of every sweep's remaining work.
+6. My what-if goes ahead of every sweep's remaining work, even if that holds sweeps up for good.
 7. A sweep checks likely trouble first.
 
 ## Other rules
+- Consoles share one network, so a snapshot from any of them replaces it for all.
+- In a split, the side without the slack station is cut off, even if it's the larger. It goes dark,
+  even if it has generators of its own.
+- Every split fails, even one that cuts off no demand.
+- The slack station covers any difference between generation and demand, without limit.
+- A network that's overloaded while intact is never secure, even if every listed failure passes.
 - Flows are rounded to the watt before they're compared with limits. A line may carry exactly its
   limit, and a limit of 0 means that it may carry nothing.
 - Lines may run in parallel, but not from a station to itself. Names are compared byte for byte.
@@ -49,6 +35,8 @@ SPEC.md leaves these open. Each is followed by what the server does today.
   taken up once it reads again.
 - A console is also dropped after an hour with no request and no study running, or if it takes a
   minute over one request.
+- In a full room, a console that has never sent a request may lose its seat to a newcomer after some
+  seconds. Otherwise the newcomer is turned away.
 - A console that disconnects loses its studies, and the snapshot stays. One that closes only its
   sending side hears its sweeps out.
 - A shutdown doesn't wait for sweeps. Each console that's reading gets a `closing` instead.

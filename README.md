@@ -13,6 +13,9 @@ unfinished study. Flows come from the linear (DC) model, where they divide accor
 
 It saves nothing and has no sign-in, so listen only where you trust every caller.
 
+**What-ifs always go first, even if that holds sweeps up for good.** A few consoles that ask without
+a pause stop every sweep in the room for as long as they keep asking.
+
 Here a dam feeds a town over a ring with one weak line, and a farm hangs off the town. In bash:
 
 ```bash
