@@ -37,6 +37,10 @@ fn sweep_results(replies: [Message]) -> List<Report> {
   replies.filter_map(reply => if reply is :checked(finding) { some(finding.result) } else { none })
 }
 
+fn lost_lines(replies: [Message]) -> List<Text> {
+  sweep_results(replies).map(result => Text(result.lost else panic("no line was lost")))
+}
+
 fn refusal(code: Str, message: Str) -> Text {
   json.object().put("type", "error").put("code", code).put("message", message).finish()
 }
@@ -140,6 +144,41 @@ test "a sweep streams its results, worst first, and ends with a verdict" with sc
     expect json.encode(replies[6])
       == `{"type":"verdict","study":1,"snapshot":1,`
         + `"verdict":"insecure","checked":5,"failed":3,"intact_passed":true}`
+  })
+}
+
+test "an old overload doesn't hide new trouble, though every result still fails for it"
+    with scenarios {
+  with_server(() => {
+    _ = load("a", samples.overloaded_city())
+    replies = messages(send("a", sweep_all))
+    order = lost_lines(replies)
+    expect order[..3] == ["city", "town-2", "town-1"]
+    expect order[3..].sorted() == ["mill-1", "mill-2"]
+    expect sweep_results(replies)[1..].all(result => result.overloads[0].line == "city")
+    expect replies.last() is some(:verdict(end))
+      and end.verdict is :insecure
+      and (end.checked, end.failed, end.intact_passed) == (5, 5, false)
+  })
+}
+
+test "a new overload and a worsened one go by how much each adds" with scenarios {
+  with_server(() => {
+    for (town_mw, expected) in [
+      (120, "town town city city city"),
+      (80, "city city city town town"),
+    ] {
+      _ = load(
+        "a",
+        samples.spokes(
+          [("city", 300), ("town", grid.Mw(town_mw))],
+          [("city-1", 20), ("city-2", 20), ("city-3", 20), ("town-1", 60), ("town-2", 60)],
+        ),
+      )
+
+      order = lost_lines(messages(send("a", sweep_all)))
+      expect order.map(name => name.cut('-').0).join(" ") == expected
+    }
   })
 }
 

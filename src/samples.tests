@@ -40,6 +40,26 @@ pub fn chain(stations: Size, limit_mw: Power) -> Description {
   }
 }
 
+// Each line runs from the dam to the station that its name begins with, as "town-2" does.
+pub fn spokes(demands: [(Str, Power)], limits: [(Str, Power)]) -> Description {
+  Description {
+    slack: "dam",
+    stations: [Station { name: "dam" }]
+      + demands.map(((name, demand_mw)) => Station { name, demand_mw }),
+    lines: limits.map(((name, limit_mw)) => {
+      LineDescription { name, from: "dam", to: name.cut('-').0, reactance: 0.1, limit_mw }
+    }),
+  }
+}
+
+// The city's line is 200 MW over its limit before anything is lost.
+pub fn overloaded_city() -> Description {
+  spokes(
+    [("city", 300), ("mill", 10), ("town", 60)],
+    [("city", 100), ("mill-1", 100), ("mill-2", 100), ("town-1", 40), ("town-2", 50)],
+  )
+}
+
 // Generated parts of a network, from which `sketch` makes one.
 pub data LineSketch { from: u8, to: u8, decades: Decades, limit_mw: u8 }
 pub data StationSketch { generation_mw: u8, demand_mw: u8, feeder: LineSketch }
