@@ -54,15 +54,16 @@ test "an overload between short parallel lines in a long ring comes first" {
   expect worst_first(intact(network))[0] == 4
 }
 
-// The true harm of a loss, from a full check.
-fn harm(outcome: Outcome) -> (Bool, F64) {
+// The true harm of a loss, from a full check: whether it splits the network, and then the demand
+// that it cuts off, or else the most overload that it adds to one line.
+fn harm(before: Outcome, outcome: Outcome) -> (Bool, F64) {
   dark = outcome.stations_cut_off()
   if not dark.is_empty() { return (true, F64(dark.sum(station => station.demand_mw))) }
 
   var worst = -F64.infinity()
   for at, line in outcome.grid.lines {
     if outcome.lost != some(at) {
-      worst = max(worst, F64(outcome.flows[at].abs() - line.limit_mw))
+      worst = max(worst, F64(outcome.flows[at].abs() - max(line.limit_mw, before.flows[at].abs())))
     }
   }
 
@@ -71,7 +72,7 @@ fn harm(outcome: Outcome) -> (Bool, F64) {
 
 fn expect_worst_first(network: Description) {
   before = intact(network)
-  harms = worst_first(before).map(lost => harm(outage.check(before.grid, lost)))
+  harms = worst_first(before).map(lost => harm(before, outage.check(before.grid, lost)))
   for at in 1..harms.size {
     (splits, megawatts) = harms[at]
     expect harms[at - 1] >= (splits, megawatts - 0.001)

@@ -83,8 +83,8 @@ pub fn Mesh.check_flows(self, message: Str, lost: Str?) {
   }
 }
 
-// Checks all of a sweep's `checked` messages.
-pub fn Mesh.check_sweep(self, messages: [Text]) {
+// Checks all of a sweep's `checked` messages, given the network's `loaded`.
+pub fn Mesh.check_sweep(self, loaded: Str, messages: [Text]) {
   reports = messages.map(message => json.decode<Finding>(message).result)
   names = reports.map(report => Text(report.lost else ""))
   if names.sorted() != @snapshot.lines.map(line => line.name).sorted() {
@@ -96,8 +96,11 @@ pub fn Mesh.check_sweep(self, messages: [Text]) {
     panic("the overloads are wrong")
   }
 
+  intact = json.decode<Finding>(loaded).result.flows else panic("there are no flows")
+  intact_flows = Map.of(intact, load => (load.line, load.flow_mw))
+  added = reports.map(report => most_added(report, intact_flows))
   for at in 1..reports.size {
-    if worst_excess(reports[at]) > worst_excess(reports[at - 1]) + 0.001 {
+    if added[at] > added[at - 1] + 0.001 {
       panic("{names[at]} does more harm than {names[at - 1]}, which came first")
     }
   }
@@ -107,7 +110,11 @@ fn overloads_among(loads: [Load]) -> List<Load> {
   loads.filter(load => load.flow_mw.abs() > load.limit_mw)
 }
 
-fn worst_excess(report: Report) -> Mw {
-  report.overloads.map(load => load.flow_mw.abs() - load.limit_mw).max()
-    else panic("every failure of this network overloads some line")
+// A sweep shows only the lines that are overloaded. That's enough, if the loss adds to one of them.
+fn most_added(report: Report, intact_flows: Map<Text, Mw>) -> Mw {
+  report.overloads
+      .map(load => load.flow_mw.abs() - max(load.limit_mw, intact_flows[load.line].abs()))
+      .filter(added => added > 0)
+      .max()
+    else panic("every failure of this network adds to some overload")
 }

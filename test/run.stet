@@ -109,7 +109,8 @@ fn try_known_flows(port: net.Port) {
   network = Mesh()
   var client = Client(port)
   client.send(network.snapshot_request())
-  network.check_flows(client.receive("loaded"), none)
+  loaded = client.receive("loaded")
+  network.check_flows(loaded, none)
   for line in [mesh.spare, "l10", "l100", "l1000"] {
     client.send(json.object().put("type", "what_if").put("line", line).finish())
     network.check_flows(client.receive("answer"), line)
@@ -122,7 +123,7 @@ fn try_known_flows(port: net.Port) {
     panic("wrong verdict: {verdict}")
   }
 
-  network.check_sweep(client.results)
+  network.check_sweep(loaded, client.results)
 }
 
 // A refusal is ready at once, but it has to wait for the answer to the what-if that came before it.
