@@ -10,7 +10,8 @@ None.
 4. Flow divides according to reactance, and I'm told of every line that's over its limit.
 5. Once a new snapshot is loaded, my unfinished studies end as superseded, and say nothing more.
 6. My what-if goes ahead of every sweep's remaining work, even if that holds sweeps up for good.
-7. A sweep checks likely trouble first.
+7. A sweep checks likely trouble first. After the splits, it checks the losses that add an overload,
+   or make one worse, before those that don't.
 
 ## Other rules
 - Consoles share one network, so a snapshot from any of them replaces it for all.

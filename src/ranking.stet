@@ -10,7 +10,7 @@ import ./outage { Outcome }
 const max_spread = 1e9
 
 // Returns every line. Those whose loss splits the network come first, by the demand that's cut
-// off. The rest follow by how far over its limit the worst line is expected to go.
+// off. The rest follow by the most overload that their loss is expected to add to any one line.
 pub fn worst_first(intact: Outcome) -> List<Size> {
   claim result.size == intact.grid.lines.size
   claim every line in 0..intact.grid.lines.size { result.has(line) }
@@ -21,7 +21,7 @@ pub fn worst_first(intact: Outcome) -> List<Size> {
   reduction = flow.reduce(intact.grid, List.filled(count, true))
   lines = List.filled_by(count, line => Size(line))
   demands = lines.map(lost => demand_cut_off(intact, lost))
-  harms = lines.map(lost => demands[lost] else expected_excess(intact, reduction, lost))
+  harms = lines.map(lost => demands[lost] else most_added_overload(intact, reduction, lost))
   by_harm = lines.sorted_by(line => -harms[line])
 
   // A stable sort brings the splits to the front, and keeps each group in order of harm.
@@ -56,11 +56,14 @@ fn demand_cut_off(intact: Outcome, lost: Size) -> F64? {
   demand
 }
 
-fn expected_excess(intact: Outcome, reduction: Reduction, lost: Size) -> F64 {
+// An overload that the intact network already has doesn't count. The figure is negative if every
+// remaining line would have room to spare, or be less overloaded than it was.
+fn most_added_overload(intact: Outcome, reduction: Reduction, lost: Size) -> F64 {
   flows = expected_flows(intact, reduction, lost)
   var worst = -F64.infinity()
   for at, line in intact.grid.lines {
-    if at != lost { worst = max(worst, flows[at].abs() - F64(line.limit_mw)) }
+    baseline = max(line.limit_mw, intact.flows[at].abs())
+    if at != lost { worst = max(worst, flows[at].abs() - F64(baseline)) }
   }
 
   worst
