@@ -54,6 +54,29 @@ test "an overload between short parallel lines in a long ring comes first" {
   expect worst_first(intact(network))[0] == 4
 }
 
+// The loss of the last line, and no other, takes its twin over its limit by `excess_mw`.
+fn add_weak_pair(edit network: Description, excess_mw: Mw) {
+  network.stations.push(grid.Station { name: "farm", demand_mw: 10 })
+  network.lines.push(samples.line("{network.slack}-farm", 1.0, 10 - excess_mw))
+  network.lines.push(samples.line("{network.slack}-farm-2", 1.0, 20))
+}
+
+test "a small overload comes before harmless losses of huge flows, beside short lines" {
+  var network = samples.chain(4, 1_000_000)
+  for edit station in network.stations { station.demand_mw = 0 }
+  network.stations[1].demand_mw = 900_000
+  network.lines = [
+    samples.line("0-1", 300.0, 1_000_000),
+    samples.line("0-1-2", 500.0, 1_000_000),
+    samples.line("1-2", 1e-6, 0),
+    samples.line("2-3", 2e-6, 0),
+    samples.line("3-1", 7e-6, 0),
+  ]
+
+  add_weak_pair(edit network, 0.005)
+  expect worst_first(intact(network))[0] == network.lines.size - 1
+}
+
 // The true harm of a loss, from a full check: whether it splits the network, and then the demand
 // that it cuts off, or else the most overload that it adds to one line.
 fn harm(before: Outcome, outcome: Outcome) -> (Bool, F64) {
