@@ -93,7 +93,21 @@ fn harm(before: Outcome, outcome: Outcome) -> (Bool, F64) {
   (false, worst)
 }
 
+// What a trainee would call new trouble, on comparing the two results.
+fn is_new_trouble(before: Outcome, outcome: Outcome) -> Bool {
+  outcome.is_cut_off.has(true)
+    or outcome.overloads().any(at => outcome.flows[at].abs() > before.flows[at].abs())
+}
+
+// This allows nothing for rounding, since a result shows even one watt of overload.
+fn expect_new_trouble_first(network: Description) {
+  before = intact(network)
+  outcomes = worst_first(before).map(lost => outage.check(before.grid, lost))
+  expect outcomes.map(outcome => not is_new_trouble(before, outcome)).is_sorted()
+}
+
 fn expect_worst_first(network: Description) {
+  expect_new_trouble_first(network)
   before = intact(network)
   harms = worst_first(before).map(lost => harm(before, outage.check(before.grid, lost)))
   for at in 1..harms.size {
@@ -111,8 +125,7 @@ test "the order agrees with full checks" (parts: Sketch) {
   expect_worst_first(network)
 }
 
-test "the order agrees with full checks on long rings, whatever the reactances" (seed: u32) {
-  var rng = random.new(seed)
+fn long_ring(edit rng: random.Rng) -> Description {
   size = 10 + rng.below(40)
   reach = [1, 2, size - 1][rng.below(3)]
   stations = List.filled_by(size, i => grid.Station { name: "{i}", demand_mw: Mw(rng.below(20)) })
@@ -122,7 +135,35 @@ test "the order agrees with full checks on long rings, whatever the reactances" 
     samples.line("{i % size}-{(i + step) % size}-{i}", reactance, Mw(rng.below(300)))
   })
 
-  expect_worst_first(Description { slack: "0", stations, lines })
+  Description { slack: "0", stations, lines }
+}
+
+test "the order agrees with full checks on long rings, whatever the reactances" (seed: u32) {
+  var rng = random.new(seed)
+  expect_worst_first(long_ring(edit rng))
+}
+
+test "one watt of new overload comes before every harmless loss, whatever the flows" (seed: u32) {
+  var rng = random.new(seed)
+  var network = long_ring(edit rng)
+  scale = [1, 1_000, 50_000][rng.below(3)]
+  for edit station in network.stations { station.demand_mw *= scale }
+
+  longest = [0.1, 10.0, 1e3, 1e6][rng.below(4)]
+  for edit line in network.lines {
+    line.reactance = min(line.reactance, longest)
+    line.limit_mw = 1_000_000
+  }
+
+  // No loss in the ring changes the old overloads in this loop, which hangs off one station.
+  hub = rng.below(network.stations.size)
+  for name in ["a", "b", "c", "d"] { network.stations.push(grid.Station { name, demand_mw: 1 }) }
+  for name in ["{hub}-a", "a-b", "b-c", "c-d", "d-{hub}"] {
+    network.lines.push(samples.line(name, 1e-6 * F64(1 + rng.below(50)), 0))
+  }
+
+  add_weak_pair(edit network, 0.000001)
+  expect_new_trouble_first(network)
 }
 
 test "every line is ranked once, whatever the reactances" (parts: Sketch) {
