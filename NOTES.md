@@ -25,7 +25,8 @@ None.
 - Lines may run in parallel, but not from a station to itself. Names are compared byte for byte.
 - A field that the protocol doesn't have is an error, so a misspelled demand isn't taken for 0.
 - A sweep checks a repeated line once, and goes on to its end after a failure has failed.
-- Where reactances differ by many powers of ten, a snapshot can take as long to load as to sweep.
+- A snapshot can take as long to load as to sweep, where reactances differ by many powers of ten, or
+  where rounding leaves it in doubt whether its losses add an overload.
 - Sweeps take turns, one failure at a time.
 - Even a snapshot that's the same as the last supersedes unfinished studies. Results from before it
   are still delivered, ahead of the `superseded`, and carry their own snapshot's number.

@@ -77,7 +77,8 @@ A sweep starts with the lines whose loss splits the network, by the demand that'
 follow by the most overload that they add to any one remaining line, largest first. What a loss adds
 to a line is the size of its flow after the loss, minus the larger of its limit and the size of its
 intact flow, and may be negative. Losses whose figures are equal, or differ only by rounding, may
-come in either order. A result still lists the overloads that were there before, and fails for them.
+come in either order, but one that adds even a watt comes before one that adds nothing. A result
+still lists the overloads that were there before, and fails for them.
 
 **Limits.** A network has up to 500 stations and 1,000 lines, and has to be connected. Names have 1
 to 64 bytes. Powers and limits are 0 to 1,000,000 MW, with up to six decimal places. Reactances are

@@ -75,7 +75,7 @@ fn find_flows(grid: Grid, lost: Size?, is_cut_off: [Bool]) -> List<Mw> {
   List.filled_by(grid.lines.size, at => if is_live[at] { to_nearest_watt(solved[at]) } else { 0 })
 }
 
-fn to_nearest_watt(megawatts: F64) -> Mw {
+pub fn to_nearest_watt(megawatts: F64) -> Mw {
   Mw.from_float(megawatts, :half_even) else panic("no line carries more than all stations draw")
 }
 

@@ -9,6 +9,12 @@ import ./outage { Outcome }
 // network's least reactance. Beyond this ratio, the flows are solved in full.
 const max_spread = 1e9
 
+// A float's rounding error, with room for it to add up.
+const relative_error = 1e-14
+
+// Results are rounded to the watt, so they show an added overload that's larger than this.
+const half_watt = 0.5e-6
+
 // Returns every line. Those whose loss splits the network come first, by the demand that's cut
 // off. The rest follow by the most overload that their loss is expected to add to any one line.
 pub fn worst_first(intact: Outcome) -> List<Size> {
@@ -18,10 +24,10 @@ pub fn worst_first(intact: Outcome) -> List<Size> {
   claim puts_splits_first(intact.grid, result)
 
   count = intact.grid.lines.size
-  reduction = flow.reduce(intact.grid, List.filled(count, true))
+  estimator = Estimator(intact)
   lines = List.filled_by(count, line => Size(line))
   demands = lines.map(lost => demand_cut_off(intact, lost))
-  harms = lines.map(lost => demands[lost] else most_added_overload(intact, reduction, lost))
+  harms = lines.map(lost => demands[lost] else estimator.added_overload(lost))
   by_harm = lines.sorted_by(line => -harms[line])
 
   // A stable sort brings the splits to the front, and keeps each group in order of harm.
@@ -56,36 +62,73 @@ fn demand_cut_off(intact: Outcome, lost: Size) -> F64? {
   demand
 }
 
-// An overload that the intact network already has doesn't count. The figure is negative if every
-// remaining line would have room to spare, or be less overloaded than it was.
-fn most_added_overload(intact: Outcome, reduction: Reduction, lost: Size) -> F64 {
-  flows = expected_flows(intact, reduction, lost)
-  var worst = -F64.infinity()
-  for at, line in intact.grid.lines {
-    baseline = max(line.limit_mw, intact.flows[at].abs())
-    if at != lost { worst = max(worst, flows[at].abs() - F64(baseline)) }
+// The intact network, solved once for all of the estimates.
+type Estimator {
+  grid: Frozen<Grid>,
+  reduction: Reduction,
+  flows: List<F64>,      // not rounded to the watt
+  baselines: List<F64>,  // what each line can carry with no new or worse overload
+}
+
+// The size of a line's flow, and how far rounding may have put that out.
+data Estimate { mw: F64, error: F64 }
+
+fn Estimator.new(intact: Outcome) -> Estimator {
+  lines = intact.grid.lines
+  is_live = List.filled(lines.size, true)
+  Estimator {
+    grid: intact.grid,
+    reduction: flow.reduce(intact.grid, is_live),
+    flows: flow.solve(intact.grid, is_live),
+    baselines: List.filled_by(
+      lines.size,
+      at => F64(max(lines[at].limit_mw, intact.flows[at].abs())),
+    ),
+  }
+}
+
+// Estimates will do if they leave no doubt whether the loss adds an overload.
+fn Estimator.added_overload(self, lost: Size) -> F64 {
+  if @flows_without(lost) is some(estimates) {
+    least = @most_added(lost, at => estimates[at].mw - estimates[at].error)
+    most = @most_added(lost, at => estimates[at].mw + estimates[at].error)
+    if least > half_watt or most < half_watt { return @most_added(lost, at => estimates[at].mw) }
   }
 
-  worst
+  solved = flow.solve(@grid, List.filled_by(@grid.lines.size, at => at != lost))
+  @most_added(lost, at => F64(outage.to_nearest_watt(solved[at]).abs()))
+}
+
+// This is negative if every remaining line has room to spare, or is less overloaded than it was.
+fn Estimator.most_added(self, lost: Size, flow_size: fn(Size) -> F64) -> F64 {
+  var most = -F64.infinity()
+  for at, baseline in @baselines {
+    if at != lost { most = max(most, flow_size(at) - baseline) }
+  }
+
+  most
 }
 
 // Uses line outage distribution factors. To the other lines, losing a line looks like a transfer
 // between its ends that's just large enough for the line to be carrying all of it.
-fn expected_flows(intact: Outcome, reduction: Reduction, lost: Size) -> List<F64> {
-  lines = intact.grid.lines
+fn Estimator.flows_without(self, lost: Size) -> List<Estimate>? {
+  lines = @grid.lines
   lost_line = lines[lost]
-  angles = reduction.transfer_angles(lost_line.from, lost_line.to)
+  angles = @reduction.transfer_angles(lost_line.from, lost_line.to)
   detour_share = 1.0 - (angles[lost_line.from] - angles[lost_line.to]) / lost_line.reactance
 
   // The loop's reactance is the line's divided by detour_share, which may have rounded to 0.
   least_reactance = lines.map(line => F64(line.reactance)).min() else panic("there's a lost line")
-  if lost_line.reactance > detour_share * least_reactance * max_spread {
-    return flow.solve(intact.grid, List.filled_by(lines.size, at => at != lost))
-  }
+  if lost_line.reactance > detour_share * least_reactance * max_spread { return none }
 
-  transfer = F64(intact.flows[lost]) / detour_share
+  transfer = @flows[lost] / detour_share
   List.filled_by(lines.size, at => {
     line = lines[at]
-    F64(intact.flows[at]) + transfer * (angles[line.from] - angles[line.to]) / line.reactance
+    (from, to) = (angles[line.from], angles[line.to])
+    largest_terms = @flows[at].abs() + transfer.abs() * (1.0 + from.abs() / line.reactance)
+    Estimate {
+      mw: (@flows[at] + transfer * (from - to) / line.reactance).abs(),
+      error: largest_terms * relative_error,
+    }
   })
 }
