@@ -595,6 +595,37 @@ test "studies that race a snapshot end once, with the truth about their own netw
   })
 }
 
+// ---- Consoles that close their sending side
+
+// Returns all that a console hears, if it sends just this text, as a pipe into netcat does.
+fn send_and_close(text: Str) -> List<Message> {
+  var console = Reader()
+  console.socket.add(text)
+  Net.shutdown(console.socket)
+  console.rest()
+}
+
+test "a last what-if or sweep needs no newline" with scenarios {
+  with_server(() => {
+    _ = load("instructor", samples.overloaded_city())
+    expect send_and_close(`{"type":"what_if","line":"mill-1"}`) is [:answer(answer)]
+      and (answer.result.flows else []).any(each => each.line == "mill-2" and each.flow_mw == 10)
+
+    heard = send_and_close(sweep_all)
+    expect heard is [:started(_), _, _, _, _, _, :verdict(_)] and sweep_results(heard).size == 5
+  })
+}
+
+test "a last request that's incomplete isn't JSON, and blanks get no reply" with scenarios {
+  with_server(() => {
+    _ = load("instructor", samples.overloaded_city())
+    expect send_and_close(`{"type":"snapshot","slack":"da`) is [:closing(closing)]
+      and closing.reason is :not_json
+    expect send_and_close("  ").is_empty()
+    expect messages(send("b", what_if("mill-1"))) is [:answer(answer)] and answer.snapshot == 1
+  })
+}
+
 // ---- Studies that take time
 
 // The real listener, with a worker that takes ten minutes over each job.
