@@ -511,6 +511,16 @@ fn RequestKind.request(self, ring: Description) -> Text {
   }
 }
 
+fn requests_answered(heard: [Message]) -> List<RequestKind> {
+  heard.filter_map(message => match message {
+    :loaded(_) => some(RequestKind.snapshot)
+    :answer(_) => some(RequestKind.what_if)
+    :started(_) => some(RequestKind.sweep)
+    :error(_) => some(RequestKind.mistake)
+    else => none
+  })
+}
+
 test "a console may write 1 MiB of any requests before it reads, and each gets its reply" (
   batch: Batch,
   is_behind: Bool,
@@ -522,15 +532,7 @@ test "a console may write 1 MiB of any requests before it reads, and each gets i
     requests = batch.map(kind => kind.request(congested_ring()))
     size = (1 << 20) / batch.size - 1
     heard = messages(start + send("a", requests.map(request => request.pad_end(size)).join("\n")))
-    replies = heard.filter_map(message => match message {
-      :loaded(_) => some(RequestKind.snapshot)
-      :answer(_) => some(RequestKind.what_if)
-      :started(_) => some(RequestKind.sweep)
-      :error(_) => some(RequestKind.mistake)
-      else => none
-    })
-
-    expect replies == (if is_behind { [RequestKind.sweep] + batch } else { batch })
+    expect requests_answered(heard) == (if is_behind { [RequestKind.sweep] + batch } else { batch })
   })
 }
 
@@ -623,6 +625,81 @@ test "a last request that's incomplete isn't JSON, and blanks get no reply" with
       and closing.reason is :not_json
     expect send_and_close("  ").is_empty()
     expect messages(send("b", what_if("mill-1"))) is [:answer(answer)] and answer.snapshot == 1
+  })
+}
+
+table Ending | text: Str {
+  nothing    | ""
+  newline    | "\n"
+  half_crlf  | "\r"
+  blanks     | "\n  "
+}
+
+test "every request before a close gets its one reply, however the last one ends" (
+  batch: Batch,
+  ending: Ending,
+  is_behind: Bool,
+  is_padded: Bool,
+) with scenarios {
+  set_time_limit(120s)
+  with_server(() => {
+    _ = load("instructor", congested_ring())
+    var console = Reader()
+    if is_behind { console.send(sweep_all) }
+    wait(1s)
+    size = if is_padded { 150_000 } else { 0 }
+    requests = batch.map(kind => kind.request(congested_ring()).pad_start(size))
+    console.socket.add(requests.join("\n") + ending.text)
+    Net.shutdown(console.socket)
+    wait(1s)
+    heard = console.rest()
+    expect requests_answered(heard) == (if is_behind { [RequestKind.sweep] + batch } else { batch })
+    expect heard.count(message => message is :started(_))
+      == heard.count(message => message is :verdict(_) | :superseded(_))
+  })
+}
+
+test "a last line has the same limit on its size as any other" with scenarios {
+  with_server(() => {
+    excess = each(-1, 0, 1, 2)
+    heard = send_and_close(sweep_all.pad_end((1 << 20) + excess) + each("", "\r", "\n", "\r\n"))
+    if excess > 0 {
+      expect heard is [:closing(closing)] and closing.reason is :too_long
+    } else {
+      expect heard is [:error(error)] and error.code is :no_snapshot
+    }
+  })
+}
+
+test "a request that a timeout or a shutdown cuts short isn't carried out" with scenarios {
+  with_server(() => {
+    var console = Reader()
+    console.socket.add(snapshot(triangle()))
+    wait(1s)
+    reason = each(protocol.CloseReason.idle, :shutdown)
+    if reason is :idle { wait(2m) } else { send_sigterm() }
+    expect console.rest() is [:closing(closing)] and closing.reason == reason
+    if reason is :idle { expect load("b", triangle()) == 1 }
+  })
+}
+
+test "a request that a reset cuts short isn't carried out" with scenarios {
+  with_server(() => {
+    console = Reader()
+    console.socket.add(snapshot(triangle()))
+    wait(1s)
+    Net.reset_on_close(console.socket)
+    Net.close(console.socket)
+    wait(1s)
+    expect load("b", triangle()) == 1
+  })
+}
+
+test "a request in the body of a web page's post is neither carried out nor answered"
+    with scenarios {
+  with_server(() => {
+    expect send_and_close("POST / HTTP/1.1\r\nHost: a\r\n\r\n{snapshot(triangle())}").is_empty()
+    expect load("b", triangle()) == 1
   })
 }
 
