@@ -12,6 +12,8 @@ None.
 6. My what-if goes ahead of every sweep's remaining work, even if that holds sweeps up for good.
 7. A sweep checks likely trouble first. After the splits, it checks the losses that add an overload,
    or make one worse, before those that don't.
+8. If I close my sending side and go on reading, every request that I sent gets its one reply, even
+   a last one with no newline. A `closing` ends my connection, as it does any other.
 
 ## Other rules
 - Consoles share one network, so a snapshot from any of them replaces it for all.

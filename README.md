@@ -49,7 +49,9 @@ After the `loaded` line, which has the intact network's flows, that prints:
 ## Protocol
 
 Each message is a JSON object on a line of its own, with a `type`. Every request gets one reply, in
-order, and a sweep's messages may come between replies.
+order, and a sweep's messages may come between replies. When a console closes its sending side,
+whatever it sent after its last newline is treated just as if a newline had followed. A request that
+a timeout or a shutdown cuts short isn't carried out.
 
 | Request | Its fields | Reply |
 |-|-|-|

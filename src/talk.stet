@@ -74,7 +74,7 @@ fn serve_requests(edit connection: listener.Connection, console: ConsoleId) {
   }
 }
 
-// Sends messages as they come, until the console has sent a whole line.
+// Sends messages as they come, until the console has ended a line or closed its sending side.
 fn next_line(edit connection: listener.Connection, console: ConsoleId) -> List<u8> {
   silent_since = Clock.monotonic()
   loop {
@@ -91,9 +91,21 @@ fn next_line(edit connection: listener.Connection, console: ConsoleId) -> List<u
       max_request_size,
       posted_to(console),
       () => has_messages(console),
-    ) else continue
-    return line
+    ) catch :closed {
+      return unterminated_line(edit connection)
+    }
+
+    if line is some(whole) { return whole }
   }
+}
+
+// Reads what came between the last newline and the close, just as if a newline had followed.
+fn unterminated_line(edit connection: listener.Connection) -> List<u8> {
+  // This fails with :closed if there's nothing left, or if the listener has refused a browser.
+  rest = connection.read_some(max_read_ahead)
+  line = rest.strip_suffix("\r") else rest
+  if line.size > max_request_size { fail listener.EndReason.too_long }
+  line
 }
 
 fn handle_request(console: ConsoleId, request: Request) {

@@ -140,6 +140,15 @@ fn try_slowest_snapshot(port: net.Port) {
   _ = client.receive("loaded")
 }
 
+// A last request needs no newline, even at the largest size.
+fn try_last_request(port: net.Port) {
+  var client = Client(port)
+  client.socket.add(what_if(0) + "\n" + what_if(1).pad_start(1 << 20))
+  Net.shutdown(client.socket)
+  for _ in 0..2 { _ = client.receive("answer") }
+  if client.socket.next_line(edit client.lines) { panic("there were more replies than requests") }
+}
+
 fn try_long_request(port: net.Port) {
   var client = Client(port)
   client.send(sweep_all.pad_end((1 << 20) + 1))
@@ -157,6 +166,7 @@ fn main() {
   try_full_room(port)
   try_whole_sweep(port)
   try_replies_in_order(port)
+  try_last_request(port)
   try_known_flows(port)
   try_slowest_snapshot(port)
   try_long_request(port)
