@@ -93,6 +93,19 @@ test "a what-if is answered with every flow, the overloads and the stations cut 
   })
 }
 
+test "a what-if is answered even if it leaves the slack with a huge surplus" with scenarios {
+  with_server(() => {
+    var network = samples.spokes([("city", 6_000)], [("city", 7_000)])
+    network.stations[0].generation_mw = 6_000
+    _ = load("a", network)
+    [:answer(answer)] = messages(send("a", what_if("city"))) else panic("no answer")
+    expect not answer.result.passed and answer.result.slack_mw == -6_000
+    expect answer.result.isolated is some(area)
+      and area.stations == ["city"]
+      and area.demand_mw == 6_000
+  })
+}
+
 test "a what-if needs a snapshot, and a line of it" with scenarios {
   with_server(() => {
     expect send("a", what_if("dam-mill")) == refusal("no_snapshot", "send a snapshot first")
