@@ -14,6 +14,7 @@ None.
    or make one worse, before those that don't.
 8. If I close my sending side and go on reading, every request that I sent gets its one reply, even
    a last one with no newline. A `closing` ends my connection, as it does any other.
+9. Each check that finishes is handed to its study.
 
 ## Other rules
 - Consoles share one network, so a snapshot from any of them replaces it for all.

@@ -106,6 +106,8 @@ Proved, for every input:
   over their limits, with their flows. Nothing flows among those stations or on the lost line.
 - **`loaded` and `answer` show every line's flow,** and those are the numbers that passed the
   balance check below, whose tolerance is the one that `loaded` states.
+- **The worker hands in the result of each job that it takes,** to that job's study, or else
+  abandons the study.
 - **Each result that the worker hands in, and any verdict,** goes into the outbox of the console
   that asked and no other. A message's JSON line reads back as that whole message.
 - **Loading a snapshot, and starting or abandoning a study,** lose no waiting message, and add no
@@ -128,12 +130,15 @@ Only tested:
 - That flows divide according to reactance, so that the overloads are the true ones. Small networks
   are compared with a model based on Kirchhoff's theorem, and one of the largest size with flows
   that are known in advance.
-- The order among the splits, and among the other failures, and that sweeps take turns.
+- The order among the splits, and among the other failures, including that new trouble comes first.
+  It's compared with full checks of drawn networks.
+- That sweeps take turns.
 - An isolated area's total generation and demand.
-- Reading requests, and what an `error` says.
+- Reading requests, including a last one with no newline, and what an `error` says.
 - That a request is read promptly while a sweep is streaming, even to a slow console. A what-if can
   only overtake once it has been read.
 - That messages get from the outbox to the console once and in order, and that nothing else is sent
   as a result or a verdict.
-- That the worker wakes and hands in every result, or says `abandoned` after a panic.
+- That the worker wakes and takes the next job, keeps the state that a result was handed to, and
+  abandons a study only after a panic.
 - Timeouts, the limits on connections, and shutdown.

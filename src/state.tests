@@ -15,9 +15,9 @@ fn open_room() -> (Room, ConsoleId, ConsoleId) {
   (room, ann, bo)
 }
 
-fn Room.load(edit self) {
+fn Room.load(edit self, network: grid.Description = triangle()) {
   instructor = @state.join()
-  @state.load(edit @tx, instructor, snapshot.prepare(triangle()))
+  @state.load(edit @tx, instructor, snapshot.prepare(network))
   @state.leave(instructor)
 }
 
@@ -78,18 +78,36 @@ test "a console is told if its job can't be done" {
   expect room.read(ann) == ["abandoned 1"] and room.state.next_job() is none
 }
 
+fn Room.run_worker(edit self) {
+  with Shared = shared_state.new(@state, State.visit_tables) {
+    _ = tasks.cancel_when(() => tasks.sleep(1s), worker.run)
+    @state = shared_state.read(Shared, state => state)
+  }
+}
+
 test "the real worker abandons a job that panics, and goes on to the next" {
   var (room, ann, _) = open_room()
   grid = room.state.current_snapshot().intact.grid
   _ = room.state.add_study(edit room.tx, ann, :what_if(grid, 99))  // There's no such line.
   room.ask(ann)
   sim.allow_panics(1)
-  with Shared = shared_state.new(room.state, State.visit_tables) {
-    _ = tasks.cancel_when(() => tasks.sleep(1s), worker.run)
-    room.state = shared_state.read(Shared, state => state)
+  room.run_worker()
+  expect room.read(ann) == ["abandoned 1", "answer 2"]
+}
+
+test "the real worker hands in every result, for powers of any size" (parts: samples.Sketch) {
+  var network = samples.sketch(parts)
+  scale = each(1, 3_900)
+  for edit station in network.stations {
+    station.generation_mw *= scale
+    station.demand_mw *= scale
   }
 
-  expect room.read(ann) == ["abandoned 1", "answer 2"]
+  var (room, ann, _) = open_room()
+  room.load(network)
+  for line in network.lines { room.state.ask(edit room.tx, ann, line.name) }
+  room.run_worker()
+  expect room.read(ann) == List.filled_by(network.lines.size, at => "answer {at + 1}")
 }
 
 test "a study never takes the outcome for another line or another network" {

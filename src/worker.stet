@@ -11,9 +11,14 @@ pub fn run() {
   tasks.workers(
     max_tasks: 1,  // next_job doesn't reserve its job, so a second worker would get the same one.
     () => job_ready.wait_for_item(() => shared_state.read(Shared, state => state.next_job())),
-    job => tasks.isolated(() => run_job(job)) catch why {
-      Log.line("study {job.study} was abandoned: {why}")
-      shared_state.change(Shared, (state, tx) => state.abandon(edit tx, job.study))
+    job => {
+      // No job is passed over in silence.
+      claim run_job(job) returned _ or State.abandon(id: job.study) returned _
+
+      tasks.isolated(() => run_job(job)) catch why {
+        Log.line("study {job.study} was abandoned: {why}")
+        shared_state.change(Shared, (state, tx) => state.abandon(edit tx, job.study))
+      }
     },
   )
 }
@@ -24,7 +29,11 @@ fn run_job(job: Job) {
     study == job.study and identical(outcome.grid, job.grid) and outcome.lost == some(job.line)
   }
 
-  // The server is stopping.
-  outcome = cores.compute(() => outage.check(job.grid, job.line)) else return
+  // Every job's outcome is handed in, by a change that isn't rolled back.
+  claim State.finish_job returned _ and shared_state.change never failed
+
+  // A check takes milliseconds, so even a shutdown waits for it.
+  outcome = tasks.uncanceled(forever, () => cores.compute(() => outage.check(job.grid, job.line)))
+    else panic("only a cancel or a deadline stops a check")
   shared_state.change(Shared, (state, tx) => state.finish_job(edit tx, job.study, outcome))
 }
