@@ -15,6 +15,14 @@ None.
 8. If I close my sending side and go on reading, every request that I sent gets its one reply, even
    a last one with no newline. A `closing` ends my connection, as it does any other.
 9. Each check that finishes is handed to its study.
+10. My plan changes my one study and nothing else. The snapshot, its number and the results of every
+    other study are as if I had never sent it.
+11. With a plan, I'm told the same overloads, stations cut off and verdict as if I had loaded a
+    snapshot with those figures and without the open lines.
+12. A plan is applied to the snapshot whose number its study carries.
+13. Every `answer`, `started`, `checked` and `verdict` of a study with a plan says that it's
+    planned, and no other message does.
+14. Getting a planned sweep ready doesn't hold up anyone's what-if, even on the largest network.
 
 ## Other rules
 - Consoles share one network, so a snapshot from any of them replaces it for all.
@@ -30,7 +38,10 @@ None.
 - A sweep checks a repeated line once, and goes on to its end after a failure has failed.
 - A snapshot can take as long to load as to sweep, where reactances differ by many powers of ten, or
   where rounding leaves it in doubt whether its losses add an overload.
-- Sweeps take turns, one failure at a time.
+- Sweeps take turns, one failure at a time. A planned sweep is `started` at once, and spends its
+  first turns on putting its failures in order. At worst, that takes as long as checking them.
+- A `plan`, a `line` or a `lines` that's null counts as left out. Nothing inside a plan may be null,
+  so a figure that a console failed to work out isn't taken for the snapshot's.
 - Even a snapshot that's the same as the last supersedes unfinished studies. Results from before it
   are still delivered, ahead of the `superseded`, and carry their own snapshot's number.
 - A console's next request is read only once its what-if has been answered or superseded.
