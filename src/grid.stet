@@ -125,3 +125,15 @@ pub fn build(description: Description) -> Grid fails Flaw {
 fn position_of(station: Str, positions: Map<Text, Size>) -> Size {
   positions.get(station) else fail Flaw.unknown_station(station)
 }
+
+pub fn Grid.without_lines(self, names: Set<Name>) -> Grid {
+  Grid { ..self, lines: @lines.filter(line => not names.has(line.name)) }
+}
+
+// The stations are the same ones, in the same order, with other figures.
+pub fn Grid.with_powers(take self, take stations: List<Station>) -> Grid {
+  proved require stations.size == @stations.size
+  proved require every at, station in stations { station.name == @stations[at].name }
+
+  Grid { ..self, stations }
+}
