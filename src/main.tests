@@ -8,9 +8,10 @@ import tasks
 import server/scenarios { checkpoint, send_sigterm, wait, write_bytes }
 import ./grid { Description, Name }
 import ./outage
-import ./protocol { Message, Request, SweepRequest, WhatIf }
+import ./plan { Figures, Plan }
+import ./protocol { Finding, Message, Request, SweepRequest, WhatIf }
 import ./report { Report }
-import ./samples { triangle, valley }
+import ./samples { triangle, valley, weak_ring }
 
 const sweep_all = `{"type":"sweep"}`
 
@@ -376,6 +377,118 @@ test "a shutdown doesn't wait for an idle console" with scenarios {
     expect since.exit_codes() == [0]
     expect checkpoint().at - since.at < 1000
     expect receive("a") == `{"type":"closing","reason":"shutdown"}`
+  })
+}
+
+// ---- Plans
+
+fn planned_what_if(line: Name?, plan: Plan) -> Text {
+  json.encode(Request.what_if(WhatIf { line, plan }))
+}
+
+fn generating(name: Name, generation_mw: grid.Power) -> Plan {
+  Plan { stations: [Figures { name, generation_mw }] }
+}
+
+fn answer_to(request: Str) -> Finding {
+  [:answer(answer)] = messages(send("a", request)) else panic("no answer")
+  answer
+}
+
+fn flows(answer: Finding) -> List<grid.Mw> {
+  (answer.result.flows else []).map(each => each.flow_mw)
+}
+
+test "a plan holds for its one what-if, to the watt" with scenarios {
+  with_server(() => {
+    _ = load("a", weak_ring())
+    cured = answer_to(planned_what_if("dam-town", generating("town", 46)))
+    expect cured.result.passed and flows(cured)[1] == 50 and cured.result.slack_mw == -46
+    short = answer_to(planned_what_if("dam-town", generating("town", 45.999999)))
+    expect not short.result.passed and flows(short)[1] == 50.000001
+    real = answer_to(what_if("dam-town"))
+    expect flows(real)[1] == 96 and real.result.slack_mw == 0
+    expect [cured, short, real].map(each => (each.snapshot, each.planned))
+      == [(1, true), (1, true), (1, none)]
+    expect not send("a", what_if("dam-town")).contains("planned")
+  })
+}
+
+test "a what-if with a plan needs no line, and shows an open one in its place at 0" with scenarios {
+  with_server(() => {
+    _ = load("a", weak_ring())
+    expect send("a", `{"type":"what_if","plan":{"open":["mill-town"]}}`)
+      == `{"type":"answer","study":1,"snapshot":1,"planned":true,`
+        + `"result":{"passed":true,"overloads":[],"slack_mw":0.000000,"flows":[`
+        + `{"line":"dam-mill","flow_mw":0.000000,"limit_mw":100.000000},`
+        + `{"line":"mill-town","flow_mw":0.000000,"limit_mw":50.000000},`
+        + `{"line":"dam-town","flow_mw":96.000000,"limit_mw":100.000000},`
+        + `{"line":"town-farm","flow_mw":6.000000,"limit_mw":10.000000}]}}`
+
+    empty = answer_to(`{"type":"what_if","plan":{}}`)
+    expect empty.planned == true and empty.result.lost is none and flows(empty) == [32, 32, 64, 6]
+    expect send("a", `{"type":"what_if"}`) == refusal("bad_request", `"line": is needed`)
+  })
+}
+
+test "an isolated area's totals are the planned ones" with scenarios {
+  with_server(() => {
+    _ = load("a", weak_ring())
+    result = answer_to(planned_what_if("town-farm", generating("farm", 5))).result
+    expect result.isolated == report.Area { stations: ["farm"], generation_mw: 5, demand_mw: 6 }
+    expect result.slack_mw == -6
+  })
+}
+
+test "a bad plan is refused, and starts no study" with scenarios {
+  with_server(() => {
+    expect send("a", planned_what_if("mill-town", Plan {}))
+      == refusal("no_snapshot", "send a snapshot first")
+    _ = load("a", weak_ring())
+    expect send("a", planned_what_if("dam-mill", Plan { open: ["dam-town", "mill-town"] }))
+      == `{"type":"error","code":"plan_splits",`
+        + `"message":"the open lines cut stations off from the slack station",`
+        + `"stations":["town","farm"]}`
+
+    town = Figures { name: "town" }
+    for (plan, code, message) in [
+      (generating("port", 1), "bad_plan", "no station is named port"),
+      (Plan { stations: [town, town] }, "bad_plan", "the plan lists station town twice"),
+      (
+        Plan { open: ["mill-town"] },
+        "bad_plan",
+        "line mill-town can't be lost, since the plan opens it",
+      ),
+      (Plan { open: ["dam-farm"] }, "unknown_line", "no line is named dam-farm"),
+    ] {
+      expect send("a", planned_what_if("mill-town", plan)) == refusal(code, message)
+    }
+
+    expect send("a", planned_what_if("dam-moon", Plan {}))
+      == refusal("unknown_line", "no line is named dam-moon")
+    expect answer_to(what_if("mill-town")).study == 1
+  })
+}
+
+test "a plan's figures have the snapshot's limits, and it has no other fields" with scenarios {
+  with_server(() => {
+    _ = load("a", weak_ring())
+    good = `{"type":"what_if","plan":{"stations":[{"name":"town","demand_mw":1000000}],"open":[]}}`
+    expect answer_to(good).result.slack_mw == 999_910
+    for bad in [
+      good.replace("1000000", "-1"),
+      good.replace("1000000", "1000000.000001"),
+      good.replace("1000000", "0.0000001"),
+      good.replace("1000000", "null"),
+      good.replace("[]", "null"),
+      good.replace("[]", `[""]`),
+      good.replace("demand_mw", "demand"),
+      good.replace("open", "opened"),
+      good.replace(`"name":"town",`, ""),
+      `{"type":"what_if","plan":null}`,
+    ] {
+      expect messages(send("a", bad)) is [:error(error)] and error.code is :bad_request
+    }
   })
 }
 

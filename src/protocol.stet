@@ -2,13 +2,17 @@
 import json { Json }
 import ./grid { Description, Flaw, Mw, Name }
 import ./outage { Outcome }
+import ./plan { Plan, PlanFlaw }
 import ./report { Report }
 import ./sweep { Verdict }
 
 pub type Request = snapshot(Description) | what_if(WhatIf) | sweep(SweepRequest)
 pub Request is Json { tag = :member("type") }
 
-pub data WhatIf { line: Name }
+// With no line, it's of the planned network with nothing lost.
+pub data WhatIf { line: Name? = none, plan: Plan? = none }
+  where line is not none or plan is not none, "\"line\": is needed"
+
 pub data SweepRequest { lines: List<Name>? = none }  // With no list, it covers every line.
 
 pub type Message =
@@ -26,7 +30,9 @@ pub Message is Json { tag = :member("type") }
 
 pub data Loaded { snapshot: Int, tolerance_mw: Mw, result: Report }
 pub data StudyLabel { study: Int, snapshot: Int }
-pub data Finding { study: Int, snapshot: Int, result: Report }
+
+// `planned` is true if the study has a plan, and is left out if it hasn't.
+pub data Finding { study: Int, snapshot: Int, planned: Bool?, result: Report }
 pub data Started { study: Int, snapshot: Int, listed: Size }
 
 pub data Conclusion {
@@ -39,7 +45,7 @@ pub data Conclusion {
 }
 
 pub data Superseded { study: Int, snapshot: Int, by_snapshot: Int }
-pub data Refusal { code: Code, message: Text }
+pub data Refusal { code: Code, message: Text, stations: List<Text>? = none }
 
 pub type Code =
   | bad_request
@@ -48,6 +54,8 @@ pub type Code =
   | unknown_line
   | empty_sweep
   | too_many_sweeps
+  | bad_plan
+  | plan_splits
 
 pub data Closing { reason: CloseReason }
 pub type CloseReason = not_json | too_long | idle | full | shutdown
@@ -74,4 +82,24 @@ pub fn bad_network(flaw: Flaw) -> Refusal {
   }
 
   Refusal { code: :bad_network, message }
+}
+
+pub fn unknown_line(name: Str) -> Refusal {
+  Refusal { code: :unknown_line, message: "no line is named {name}" }
+}
+
+pub fn bad_plan(flaw: PlanFlaw) -> Refusal {
+  message = match flaw {
+    :unknown_station(name) => "no station is named {name}"
+    :repeated_station(name) => "the plan lists station {name} twice"
+    :loses_open_line(name) => "line {name} can't be lost, since the plan opens it"
+    :unknown_line(name) => return unknown_line(name)
+    :splits(stations) => return Refusal {
+      code: :plan_splits,
+      message: "the open lines cut stations off from the slack station",
+      stations,
+    }
+  }
+
+  Refusal { code: :bad_plan, message }
 }

@@ -1,5 +1,5 @@
 // An outcome as a console sees it, with names in place of positions.
-import ./grid { Mw }
+import ./grid { Grid, Mw }
 import ./islands
 import ./outage { Outcome }
 
@@ -38,6 +38,20 @@ pub fn full(outcome: Outcome) -> Report {
   }
 }
 
+// Reports an outcome of a planned network, with a flow for every line of the plan's base.
+pub fn with_open_lines(outcome: Outcome, base: Grid) -> Report {
+  claim result.tells_of(outcome) and result.shows_planned_flows(outcome, base)
+
+  positions =
+    Map.of_pairs(List.filled_by(outcome.flows.size, at => (outcome.grid.lines[at].name, at)))
+  flows = base.lines.map(line => match positions.get(line.name) {
+    some(at) => line_load(outcome, at)
+    none => LineLoad { line: line.name, flow_mw: 0, limit_mw: line.limit_mw }
+  })
+
+  Report { ..brief(outcome), flows }
+}
+
 // The report says which line was lost, and gives all of the trouble that followed.
 pub spec fn Report.tells_of(self, outcome: Outcome) -> Bool {
   names_the_lost_line(self, outcome)
@@ -58,6 +72,20 @@ pub spec fn Report.shows_every_flow(self, outcome: Outcome) -> Bool {
       (@isolated?.stations else []).has(station.name)
         or outage.balances(outcome.grid, flows, @slack_mw, at)
     }
+}
+
+// It shows each line of the base in its place, with the outcome's flow, or with 0 if it's open.
+pub spec fn Report.shows_planned_flows(self, outcome: Outcome, base: Grid) -> Bool {
+  shown = @flows else return false
+  shown.size == base.lines.size and every place, load in shown {
+    line = base.lines[place]
+    load.line == line.name
+      and if outcome.grid.has_line(line.name) {
+        any at in 0..outcome.grid.lines.size { is_load_on(load, outcome, at) }
+      } else {
+        load.flow_mw == 0 and load.limit_mw == line.limit_mw
+      }
+  }
 }
 
 spec fn names_the_lost_line(report: Report, outcome: Outcome) -> Bool {
@@ -107,7 +135,7 @@ fn line_load(outcome: Outcome, at: Size) -> LineLoad {
   LineLoad { line: line.name, flow_mw: outcome.flows[at], limit_mw: line.limit_mw }
 }
 
-// A snapshot is connected, so the loss of one line leaves at most one such area.
+// A network that's studied is connected, so the loss of one line leaves at most one such area.
 fn isolated_area(outcome: Outcome) -> Area? {
   stations = outcome.stations_cut_off()
   if stations.is_empty() { return none }

@@ -31,6 +31,25 @@ pub fn valley(limit_mw: Power = 100) -> Description {
   network
 }
 
+// The dam feeds the town over a ring with one weak line, and a farm hangs off the town.
+pub fn weak_ring() -> Description {
+  Description {
+    slack: "dam",
+    stations: [
+      Station { name: "dam", generation_mw: 96 },
+      Station { name: "mill" },
+      Station { name: "town", demand_mw: 90 },
+      Station { name: "farm", demand_mw: 6 },
+    ],
+    lines: [
+      line("dam-mill", 0.1, 100),
+      line("mill-town", 0.1, 50),
+      line("dam-town", 0.1, 100),
+      line("town-farm", 0.2, 10),
+    ],
+  }
+}
+
 // Stations in a row, named from "0" on, each of which draws 1 MW. The first is the slack.
 pub fn chain(stations: Size, limit_mw: Power) -> Description {
   Description {

@@ -4,7 +4,8 @@ import shared_state { SharedState, Table, Tx, Visitor }
 import tasks
 import ./grid { Grid, Name }
 import ./outage { Outcome }
-import ./protocol { Message, Refusal, Started, StudyLabel, Superseded }
+import ./plan { Plan }
+import ./protocol { Message, Refusal, Started, StudyLabel, Superseded, WhatIf }
 import ./snapshot { Snapshot }
 import ./study { ConsoleId, Job, Progress, Study, Work }
 import ./sweep { Sweep }
@@ -23,7 +24,7 @@ pub shared port Shared = SharedState<State>
 pub type Outbox = List<Frozen<Message>>
 
 // Each change copies `studies`. That's cheap beside a job, since a console has at most nine and
-// their networks are shared.
+// their networks are frozen.
 pub type State {
   snapshot: Snapshot? = none,
   snapshot_number: Int = 0,
@@ -35,14 +36,12 @@ pub type State {
   // No study of an older snapshot is left running.
   claim every study in @studies { study.snapshot_number == @snapshot_number }
   claim every study in @studies {
-    @snapshot is some(current) and identical(study.work.network(), current.intact.grid)
+    @snapshot is some(current) and identical(study.base(), current.intact.grid)
   }
 
-  // A number stands for one study, which has a line left to check.
+  // A number stands for one study, which has work left.
   claim @studies.all_distinct(study => study.id)
-  claim every study in @studies {
-    study.id <= @last_study and study.work.line_due() is not none
-  }
+  claim every study in @studies { study.id <= @last_study and study.work.is_unfinished() }
 
   // What-ifs wait in the order that they came.
   claim every later, study in @studies {
@@ -176,18 +175,25 @@ spec fn State.is_told_superseded(self, study: Study) -> Bool {
   }
 }
 
-pub fn State.ask(edit self, edit tx: Tx, console: ConsoleId, line_name: Str) fails Refusal {
-  claim succeeds == (old @snapshot is some(current) and current.intact.grid.has_line(line_name))
+pub fn State.ask(edit self, edit tx: Tx, console: ConsoleId, asked: WhatIf) fails Refusal {
+  claim if asked.plan is none and asked.line is some(name) {
+    succeeds == (old @snapshot is some(current) and current.intact.grid.has_line(name))
+  }
+
   claim if fails { identical(self, old self) }
   claim if succeeds {
     @added_study(old self, console) is some(study)
+      and study.has_plan(asked.plan)
       and study.work is :what_if(grid, line)
-      and grid.lines[line].name == line_name
+      and line.map(at => grid.lines[at].name) == asked.line
       and @has_posted(old self, console, [])
   }
 
-  grid = @current_snapshot().intact.grid
-  _ = @add_study(edit tx, console, :what_if(grid, find_line(grid, line_name)))
+  base = @current_snapshot().intact.grid
+  losses: List<Name> = if asked.line is some(name) { [name] } else { [] }
+  grid = if asked.plan is some(plan) { apply(plan, base, losses) } else { base }
+  line = asked.line.map(name => find_line(grid, name))
+  _ = @add_study(edit tx, console, asked.plan.map(_ => base), :what_if(grid, line))
 }
 
 pub fn State.start_sweep(edit self, edit tx: Tx, console: ConsoleId, names: List<Name>?)
@@ -219,7 +225,7 @@ pub fn State.start_sweep(edit self, edit tx: Tx, console: ConsoleId, names: List
   }
 
   sweep = Sweep(snapshot, listed)
-  study = @add_study(edit tx, console, :sweep(sweep))
+  study = @add_study(edit tx, console, none, :sweep(sweep))
   @post(edit tx, console, :started(Started {
     study,
     snapshot: @snapshot_number,
@@ -248,12 +254,26 @@ spec fn State.added_study(self, earlier: State, console: ConsoleId) -> Study? {
   }
 }
 
-fn State.add_study(edit self, edit tx: Tx, console: ConsoleId, take work: Work) -> Int {
-  proved require @snapshot is some(current) and identical(work.network(), current.intact.grid)
-  proved require work.line_due() is not none
+fn State.add_study(
+  edit self,
+  edit tx: Tx,
+  console: ConsoleId,
+  take plan_base: Frozen<Grid>?,
+  take work: Work,
+) -> Int {
+  proved require @snapshot is some(current)
+    and identical(if plan_base is some(base) { base } else { work.network() }, current.intact.grid)
+  proved require work.is_unfinished()
 
   @last_study += 1
-  @studies.push(Study { id: @last_study, console, snapshot_number: @snapshot_number, work })
+  @studies.push(Study {
+    id: @last_study,
+    console,
+    snapshot_number: @snapshot_number,
+    plan_base,
+    work,
+  })
+
   tx.wake_all(job_ready)
   @last_study
 }
@@ -268,6 +288,10 @@ pub fn State.is_asking(self, console: ConsoleId) -> Bool {
 
 fn State.current_snapshot(self) -> Snapshot {
   @snapshot else fail Refusal { code: :no_snapshot, message: "send a snapshot first" }
+}
+
+fn apply(plan: Plan, base: Grid, losses: [Name]) -> Frozen<Grid> {
+  Frozen.of(plan.apply(base, losses) catch flaw { fail protocol.bad_plan(flaw) })
 }
 
 fn listed_lines(grid: Grid, names: List<Name>?) -> Set<Size> {
@@ -292,8 +316,7 @@ fn find_line(grid: Grid, name: Str) -> Size {
   claim succeeds == grid.has_line(name)
   claim if succeeds { result < grid.lines.size and grid.lines[result].name == name }
 
-  grid.lines.find_where(line => line.name == name)
-    else fail Refusal { code: :unknown_line, message: "no line is named {name}" }
+  grid.lines.find_where(line => line.name == name) else fail protocol.unknown_line(name)
 }
 
 // ---- Jobs

@@ -21,7 +21,9 @@ fn Room.load(edit self, network: grid.Description = triangle()) {
   @state.leave(instructor)
 }
 
-fn Room.ask(edit self, console: ConsoleId) { @state.ask(edit @tx, console, "dam-town") }
+fn Room.ask(edit self, console: ConsoleId) {
+  @state.ask(edit @tx, console, WhatIf { line: "dam-town" })
+}
 
 fn Room.sweep(edit self, console: ConsoleId) { @state.start_sweep(edit @tx, console, none) }
 
@@ -88,7 +90,7 @@ fn Room.run_worker(edit self) {
 test "the real worker abandons a job that panics, and goes on to the next" {
   var (room, ann, _) = open_room()
   grid = room.state.current_snapshot().intact.grid
-  _ = room.state.add_study(edit room.tx, ann, :what_if(grid, 99))  // There's no such line.
+  _ = room.state.add_study(edit room.tx, ann, none, :what_if(grid, 99))  // There's no such line.
   room.ask(ann)
   sim.allow_panics(1)
   room.run_worker()
@@ -105,7 +107,10 @@ test "the real worker hands in every result, for powers of any size" (parts: sam
 
   var (room, ann, _) = open_room()
   room.load(network)
-  for line in network.lines { room.state.ask(edit room.tx, ann, line.name) }
+  for line in network.lines {
+    room.state.ask(edit room.tx, ann, WhatIf { line: line.name })
+  }
+
   room.run_worker()
   expect room.read(ann) == List.filled_by(network.lines.size, at => "answer {at + 1}")
 }
@@ -115,7 +120,8 @@ test "a study never takes the outcome for another line or another network" {
   if each(true, false) { room.ask(ann) } else { room.sweep(ann) }
   job = room.job()
   other_grid = snapshot.prepare(triangle(80)).intact.grid
-  wrong = each(Job { ..job, line: (job.line + 1) % 3 }, Job { ..job, grid: other_grid })
+  wrong =
+    each(Job { ..job, line: job.line.map(line => (line + 1) % 3) }, Job { ..job, grid: other_grid })
   sim.allow_panics(1)
   expect tasks.isolated(() => {
     var draft = copy room

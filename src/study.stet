@@ -1,18 +1,40 @@
 // One unfinished piece of work for a console, and what the console is told as it goes.
 import ./grid { Grid }
 import ./outage { Outcome }
+import ./plan { Plan }
 import ./protocol { Conclusion, Finding, Message }
 import ./report
 import ./sweep { Sweep }
 
 pub type ConsoleId = distinct Int
-pub type Work = what_if(grid: Frozen<Grid>, line: Size) | sweep(Sweep)
-pub data Study { id: Int, console: ConsoleId, snapshot_number: Int, work: Work }
+pub type Work = what_if(grid: Frozen<Grid>, line: Size?) | sweep(Sweep)
 
-// One failure for the worker to check.
-pub data Job { study: Int, grid: Frozen<Grid>, line: Size }
+pub data Study {
+  id: Int,
+  console: ConsoleId,
+  snapshot_number: Int,
+  plan_base: Frozen<Grid>?,  // if it has a plan, the snapshot's network that it was applied to
+  work: Work,
+}
+
+// One failure for the worker to check, or with no line, the intact network.
+pub data Job { study: Int, grid: Frozen<Grid>, line: Size? }
 
 pub fn Study.is_what_if(self) -> Bool { @work is :what_if(_, _) }
+
+// What its messages say in `planned`.
+pub fn Study.planned(self) -> Bool? { @plan_base.map(_ => true) }
+
+// The network as it was loaded, before any plan.
+pub spec fn Study.base(self) -> Grid {
+  if @plan_base is some(base) { base } else { @work.network() }
+}
+
+// It's a study of the network that this plan gives, or else it has no plan.
+pub spec fn Study.has_plan(self, plan: Plan?) -> Bool {
+  given = plan else return @plan_base is none
+  @plan_base is some(base) and given.gives(base, @work.network())
+}
 
 pub spec fn Work.network(self) -> Grid {
   match self {
@@ -21,7 +43,11 @@ pub spec fn Work.network(self) -> Grid {
   }
 }
 
-// The line that it has to check next, unless it's finished.
+pub spec fn Work.is_unfinished(self) -> Bool {
+  self is not :sweep(sweep) or sweep.checked < sweep.lines.size
+}
+
+// The line whose loss it has to check next, if any.
 pub spec fn Work.line_due(self) -> Size? {
   match self {
     :what_if(_, line) => line
@@ -34,6 +60,7 @@ pub spec fn Study.continues(self, earlier: Study) -> Bool {
   @id == earlier.id
     and @console == earlier.console
     and @snapshot_number == earlier.snapshot_number
+    and identical(@plan_base, earlier.plan_base)
     and if @work is :sweep(sweep) and earlier.work is :sweep(before) {
       identical(sweep.intact, before.intact) and identical(sweep.lines, before.lines)
     } else {
@@ -69,7 +96,10 @@ pub spec fn Progress.tells_of(self, study: Study, outcome: Outcome) -> Bool {
     :what_if(_, _) => @update is none
       and @last is some(:answer(answer))
       and is_finding(answer, study, outcome)
-      and answer.result.shows_every_flow(outcome)
+      and match study.plan_base {
+        some(base) => answer.result.shows_planned_flows(outcome, base)
+        none => answer.result.shows_every_flow(outcome)
+      }
     :sweep(sweep) => @update is some(finding)
       and is_finding(finding, study, outcome)
       and if sweep.checked < sweep.lines.size {
@@ -83,7 +113,12 @@ pub spec fn Progress.tells_of(self, study: Study, outcome: Outcome) -> Bool {
 spec fn is_finding(finding: Finding, study: Study, outcome: Outcome) -> Bool {
   finding.study == study.id
     and finding.snapshot == study.snapshot_number
+    and study.is_marked(finding.planned)
     and finding.result.tells_of(outcome)
+}
+
+pub spec fn Study.is_marked(self, planned: Bool?) -> Bool {
+  if @plan_base is none { planned is none } else { planned == true }
 }
 
 spec fn concludes(conclusion: Conclusion, study: Study, sweep: Sweep) -> Bool {
@@ -106,19 +141,22 @@ pub fn Study.record(edit self, outcome: Outcome) -> Progress {
     @work is :sweep(sweep) and sweep.has_passed_everything()
   }
 
-  (study, snapshot) = (@id, @snapshot_number)
+  (study, snapshot, planned) = (@id, @snapshot_number, @planned())
   match edit @work {
     :what_if(grid, line) => {
-      if outcome.lost != some(line) or outcome.grid != grid {
-        panic("that's another job's outcome")
+      if outcome.lost != line or outcome.grid != grid { panic("that's another job's outcome") }
+
+      full = match @plan_base {
+        some(base) => report.with_open_lines(outcome, base)
+        none => report.full(outcome)
       }
 
-      Progress { last: :answer(Finding { study, snapshot, result: report.full(outcome) }) }
+      Progress { last: :answer(Finding { study, snapshot, planned, result: full }) }
     }
     :sweep(sweep) => {
       // allow(slow-guard): comparing two networks costs far less than solving one.
       sweep.record(outcome)
-      update = Finding { study, snapshot, result: report.brief(outcome) }
+      update = Finding { study, snapshot, planned, result: report.brief(outcome) }
       verdict = sweep.verdict() else return Progress { update }
       conclusion = Conclusion {
         study,

@@ -114,8 +114,8 @@ fn handle_request(console: ConsoleId, request: Request) {
     sender == console and request is :snapshot(sent) and loaded.intact.grid.matches(sent)
   }
 
-  claim before State.ask(_, _, sender, name) {
-    sender == console and request is :what_if(sent) and name == sent.line
+  claim before State.ask(_, _, sender, asked) {
+    sender == console and request is :what_if(sent) and asked == sent
   }
 
   claim before State.start_sweep(_, _, sender, names) {
@@ -141,7 +141,7 @@ fn handle_request(console: ConsoleId, request: Request) {
       shared_state.change(Shared, (state, tx) => state.load(edit tx, console, prepared))
     }
     :what_if(asked) =>
-      shared_state.change(Shared, (state, tx) => state.ask(edit tx, console, asked.line))
+      shared_state.change(Shared, (state, tx) => state.ask(edit tx, console, asked))
     :sweep(asked) =>
       shared_state.change(Shared, (state, tx) => state.start_sweep(edit tx, console, asked.lines))
   }

@@ -26,7 +26,7 @@ pub fn run() {
 fn run_job(job: Job) {
   // The study gets the outcome of its own job.
   claim before State.finish_job(_, _, study, outcome) {
-    study == job.study and identical(outcome.grid, job.grid) and outcome.lost == some(job.line)
+    study == job.study and identical(outcome.grid, job.grid) and outcome.lost == job.line
   }
 
   // Every job's outcome is handed in, by a change that isn't rolled back.
