@@ -15,23 +15,66 @@ const relative_error = 1e-14
 // Results are rounded to the watt, so they show an added overload that's larger than this.
 const half_watt = 0.5e-6
 
-// Returns every line. Those whose loss splits the network come first, by the demand that's cut
-// off. The rest follow by the most overload that their loss is expected to add to any one line.
-pub fn worst_first(intact: Outcome) -> List<Size> {
+// On the largest network, this many estimates take about as long as one full check.
+const estimates_per_step = 32
+
+// Orders every line at one go.
+pub fn worst_first(intact: Frozen<Outcome>) -> List<Size> {
   claim result.size == intact.grid.lines.size
   claim every line in 0..intact.grid.lines.size { result.has(line) }
   claim result.all_distinct(line => line)
   claim puts_splits_first(intact.grid, result)
 
-  count = intact.grid.lines.size
-  estimator = Estimator(intact)
-  lines = List.filled_by(count, line => Size(line))
-  demands = lines.map(lost => demand_cut_off(intact, lost))
-  harms = lines.map(lost => demands[lost] else estimator.added_overload(lost))
-  by_harm = lines.sorted_by(line => -harms[line])
+  var ranking = Ranking(intact, List.filled_by(intact.grid.lines.size, line => Size(line)))
+  while not ranking.is_finished() { ranking.step() }
+  ranking.order()
+}
+
+// The work of ordering some losses, which is done in short steps so that it can be set aside.
+pub type Ranking {
+  pub readonly intact: Frozen<Outcome>,
+  pub readonly lines: List<Size>,
+  estimator: Frozen<Estimator>,
+  harms: List<Harm> = [],  // of the lines that have been weighed so far
+}
+  claim @harms.size <= @lines.size
+  claim every at, harm in @harms {
+    harm.line == @lines[at] and harm.is_split == splits(@intact.grid, harm.line)
+  }
+
+// `mw` is the demand that a split cuts off, or else the most overload that's added to one line.
+data Harm { line: Size, is_split: Bool, mw: F64 }
+
+pub fn Ranking.new(intact: Frozen<Outcome>, take lines: List<Size>) -> Ranking {
+  Ranking { intact, lines, estimator: Frozen.of(Estimator(intact)) }
+}
+
+pub fn Ranking.is_finished(self) -> Bool { @harms.size == @lines.size }
+
+// Weighs a few more losses, and solves at most one of them in full.
+pub fn Ranking.step(edit self) {
+  claim identical(@intact, old @intact) and @lines == old @lines
+
+  for _ in 0..estimates_per_step {
+    line = @lines.get(@harms.size) else return
+    demand = demand_cut_off(@intact, line)
+    quick = demand else @estimator.estimate_added_overload(line)
+    mw = quick else @estimator.solve_added_overload(line)
+    @harms.push(Harm { line, is_split: demand is not none, mw })
+    if quick is none { return }
+  }
+}
+
+// The lines whose loss splits the network come first, by the demand that's cut off. The rest follow
+// by the most overload that their loss is expected to add to any one line.
+pub fn Ranking.order(self) -> List<Size> {
+  proved require @is_finished()
+  claim is_permutation(result, @lines) and puts_splits_first(@intact.grid, result)
+
+  by_harm = @harms.sorted_by(harm => -harm.mw)
 
   // A stable sort brings the splits to the front, and keeps each group in order of harm.
-  by_harm.sorted_by(line => if demands[line] is none { 1 } else { 0 })
+  by_harm.sorted_by(harm => if harm.is_split { 0 } else { 1 }).map(harm => harm.line)
 }
 
 // No line whose loss splits the network comes after one whose loss doesn't.
@@ -87,14 +130,19 @@ fn Estimator.new(intact: Outcome) -> Estimator {
   }
 }
 
-// Estimates will do if they leave no doubt whether the loss adds an overload.
-fn Estimator.added_overload(self, lost: Size) -> F64 {
-  if @flows_without(lost) is some(estimates) {
-    least = @most_added(lost, at => estimates[at].mw - estimates[at].error)
-    most = @most_added(lost, at => estimates[at].mw + estimates[at].error)
-    if least > half_watt or most < half_watt { return @most_added(lost, at => estimates[at].mw) }
+// Returns none unless the estimates leave no doubt whether the loss adds an overload.
+fn Estimator.estimate_added_overload(self, lost: Size) -> F64? {
+  estimates = try @flows_without(lost)
+  least = @most_added(lost, at => estimates[at].mw - estimates[at].error)
+  most = @most_added(lost, at => estimates[at].mw + estimates[at].error)
+  if least > half_watt or most < half_watt {
+    @most_added(lost, at => estimates[at].mw)
+  } else {
+    none
   }
+}
 
+fn Estimator.solve_added_overload(self, lost: Size) -> F64 {
   solved = flow.solve(@grid, List.filled_by(@grid.lines.size, at => at != lost))
   @most_added(lost, at => F64(outage.to_nearest_watt(solved[at]).abs()))
 }

@@ -2,8 +2,8 @@ import random
 import ./grid { Description, Mw }
 import ./samples { Sketch, valley }
 
-fn intact(description: Description) -> Outcome {
-  outage.check(Frozen.of(grid.build(description)), none)
+fn intact(description: Description) -> Frozen<Outcome> {
+  Frozen.of(outage.check(Frozen.of(grid.build(description)), none))
 }
 
 test "splits come first, by lost demand, and then the loss that overloads a line" {
@@ -169,4 +169,35 @@ test "one watt of new overload comes before every harmless loss, whatever the fl
 test "every line is ranked once, whatever the reactances" (parts: Sketch) {
   network = samples.sketch(parts)
   expect worst_first(intact(network)).sorted() == List.filled_by(network.lines.size, at => Size(at))
+}
+
+fn count_steps(network: Description) -> Int {
+  var ranking = Ranking(intact(network), List.filled_by(network.lines.size, at => Size(at)))
+  var steps = 0
+  while not ranking.is_finished() {
+    ranking.step()
+    steps += 1
+  }
+
+  steps
+}
+
+test "a step makes a few dozen estimates, or one full solution" {
+  var ring = samples.chain(100, 1000)
+  ring.lines.push(samples.line("99-0"))
+  expect count_steps(ring) == 4
+
+  // With this spread of reactances, no estimate is trusted.
+  for edit line in ring.lines { line.reactance = 1e6 }
+  ring.lines[0].reactance = 1e-6
+  expect count_steps(ring) == 100
+}
+
+test "ranking some of the lines keeps the order that they have among all" (seed: u32) {
+  var rng = random.new(seed)
+  before = intact(long_ring(edit rng))
+  listed = List.filled_by(before.grid.lines.size, at => Size(at)).filter(at => at % 3 != seed % 3)
+  var ranking = Ranking(before, listed)
+  while not ranking.is_finished() { ranking.step() }
+  expect ranking.order() == worst_first(before).filter(line => listed.has(line))
 }
