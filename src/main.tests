@@ -386,6 +386,10 @@ fn planned_what_if(line: Name?, plan: Plan) -> Text {
   json.encode(Request.what_if(WhatIf { line, plan }))
 }
 
+fn planned_sweep(lines: List<Name>?, plan: Plan) -> Text {
+  json.encode(Request.sweep(SweepRequest { lines, plan }))
+}
+
 fn generating(name: Name, generation_mw: grid.Power) -> Plan {
   Plan { stations: [Figures { name, generation_mw }] }
 }
@@ -440,12 +444,17 @@ test "an isolated area's totals are the planned ones" with scenarios {
   })
 }
 
+fn planned(is_sweep: Bool, line: Name, plan: Plan) -> Text {
+  if is_sweep { planned_sweep([line], plan) } else { planned_what_if(line, plan) }
+}
+
 test "a bad plan is refused, and starts no study" with scenarios {
+  is_sweep = each(true, false)
   with_server(() => {
-    expect send("a", planned_what_if("mill-town", Plan {}))
+    expect send("a", planned(is_sweep, "mill-town", Plan {}))
       == refusal("no_snapshot", "send a snapshot first")
     _ = load("a", weak_ring())
-    expect send("a", planned_what_if("dam-mill", Plan { open: ["dam-town", "mill-town"] }))
+    expect send("a", planned(is_sweep, "dam-mill", Plan { open: ["dam-town", "mill-town"] }))
       == `{"type":"error","code":"plan_splits",`
         + `"message":"the open lines cut stations off from the slack station",`
         + `"stations":["town","farm"]}`
@@ -461,12 +470,60 @@ test "a bad plan is refused, and starts no study" with scenarios {
       ),
       (Plan { open: ["dam-farm"] }, "unknown_line", "no line is named dam-farm"),
     ] {
-      expect send("a", planned_what_if("mill-town", plan)) == refusal(code, message)
+      expect send("a", planned(is_sweep, "mill-town", plan)) == refusal(code, message)
     }
 
-    expect send("a", planned_what_if("dam-moon", Plan {}))
+    expect send("a", planned(is_sweep, "dam-moon", Plan {}))
       == refusal("unknown_line", "no line is named dam-moon")
     expect answer_to(what_if("mill-town")).study == 1
+  })
+}
+
+test "a planned sweep can be secure where the real network isn't, and each message says so"
+    with scenarios {
+  with_server(() => {
+    _ = load("a", weak_ring())
+    ring: List<Name> = ["dam-mill", "mill-town", "dam-town"]
+    replies = send("a", planned_sweep(ring, generating("town", 46))).lines()
+    expect replies.size == 5
+      and replies.all(reply => reply.contains(`"snapshot":1,"planned":true,`))
+    expect lost_lines(messages(replies[1])) == ["dam-town"]
+    expect replies[4].ends_with(`"verdict":"secure","checked":3,"failed":0,"intact_passed":true}`)
+
+    real = send("a", sweep_of(ring))
+    expect real.contains(`"verdict":"insecure"`) and not real.contains("planned")
+  })
+}
+
+test "a planned sweep lists the lines that aren't open, and finds the splits that they leave"
+    with scenarios {
+  with_server(() => {
+    _ = load("a", weak_ring())
+    plan = Plan { stations: [Figures { name: "mill", demand_mw: 97 }], open: ["mill-town"] }
+    replies = messages(send("a", planned_sweep(none, plan)))
+    expect replies[0] is :started(started) and started.listed == 3
+    expect lost_lines(replies) == ["dam-mill", "dam-town", "town-farm"]
+    areas = sweep_results(replies).filter_map(result => result.isolated)
+    expect areas.map(area => (area.stations.join(" "), area.demand_mw))
+      == [("mill", 97), ("town farm", 96), ("farm", 6)]
+    expect replies.last() is some(:verdict(end))
+      and end.verdict is :insecure
+      and (end.failed, end.intact_passed) == (3, true)
+    expect send("a", planned_sweep([], plan))
+      == refusal("empty_sweep", "a sweep needs at least one line")
+  })
+}
+
+test "a plan that overloads the intact network is insecure, though the listed failure passes"
+    with scenarios {
+  with_server(() => {
+    _ = load("a", weak_ring())
+    plan = generating("mill", 90)
+    expect flows(answer_to(planned_what_if(none, plan)))[1] == 62
+    [:started(_), :checked(finding), :verdict(end)] =
+      messages(send("a", planned_sweep(["mill-town"], plan))) else panic("wrong replies")
+    expect finding.result.passed
+    expect end.verdict is :insecure and (end.failed, end.intact_passed) == (0, false)
   })
 }
 
@@ -852,7 +909,8 @@ fn work_slowly() {
     max_tasks: 1,
     () => state.job_ready.wait_for_item(() => shared_state.read(Shared, room => room.next_job())),
     job => if tasks.sleep(10m) is :woke {
-      outcome = outage.check(job.grid, job.line)
+      :check(grid, lost) = job.task else panic("these scenes have no planned sweeps")
+      outcome = outage.check(grid, lost)
       shared_state.change(Shared, (room, tx) => room.finish_job(edit tx, job.study, outcome))
     },
   )

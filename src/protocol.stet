@@ -13,7 +13,8 @@ pub Request is Json { tag = :member("type") }
 pub data WhatIf { line: Name? = none, plan: Plan? = none }
   where line is not none or plan is not none, "\"line\": is needed"
 
-pub data SweepRequest { lines: List<Name>? = none }  // With no list, it covers every line.
+// With no list, it covers every line that isn't open.
+pub data SweepRequest { lines: List<Name>? = none, plan: Plan? = none }
 
 pub type Message =
   | loaded(Loaded)
@@ -33,11 +34,12 @@ pub data StudyLabel { study: Int, snapshot: Int }
 
 // `planned` is true if the study has a plan, and is left out if it hasn't.
 pub data Finding { study: Int, snapshot: Int, planned: Bool?, result: Report }
-pub data Started { study: Int, snapshot: Int, listed: Size }
+pub data Started { study: Int, snapshot: Int, planned: Bool?, listed: Size }
 
 pub data Conclusion {
   study: Int,
   snapshot: Int,
+  planned: Bool?,
   verdict: Verdict,
   checked: Size,
   failed: Size,

@@ -5,7 +5,8 @@ import tasks
 import ./grid { Grid, Name }
 import ./outage { Outcome }
 import ./plan { Plan }
-import ./protocol { Message, Refusal, Started, StudyLabel, Superseded, WhatIf }
+import ./preparation { Preparation }
+import ./protocol { Message, Refusal, Started, StudyLabel, Superseded, SweepRequest, WhatIf }
 import ./snapshot { Snapshot }
 import ./study { ConsoleId, Job, Progress, Study, Work }
 import ./sweep { Sweep }
@@ -196,17 +197,21 @@ pub fn State.ask(edit self, edit tx: Tx, console: ConsoleId, asked: WhatIf) fail
   _ = @add_study(edit tx, console, asked.plan.map(_ => base), :what_if(grid, line))
 }
 
-pub fn State.start_sweep(edit self, edit tx: Tx, console: ConsoleId, names: List<Name>?)
+pub fn State.start_sweep(edit self, edit tx: Tx, console: ConsoleId, asked: SweepRequest)
     fails Refusal {
-  claim succeeds == (old self).may_sweep(console, names)
+  claim if asked.plan is none { succeeds == (old self).may_sweep(console, asked.lines) }
   claim if fails { identical(self, old self) }
   claim if succeeds {
     @added_study(old self, console) is some(study)
-      and study.work is :sweep(sweep)
-      and sweep.covers(names)
-      and sweep.checked == 0
+      and study.has_plan(asked.plan)
+      and study.work.is_new_sweep(asked.lines)
       and @has_posted(old self, console, [
-        :started(Started { study: study.id, snapshot: @snapshot_number, listed: sweep.lines.size }),
+        :started(Started {
+          study: study.id,
+          snapshot: @snapshot_number,
+          planned: asked.plan.map(_ => true),
+          listed: study.work.listed(),
+        }),
       ])
   }
 
@@ -219,24 +224,33 @@ pub fn State.start_sweep(edit self, edit tx: Tx, console: ConsoleId, names: List
     }
   }
 
-  listed = listed_lines(snapshot.intact.grid, names)
+  base = snapshot.intact.grid
+  grid = if asked.plan is some(plan) { apply(plan, base, asked.lines else []) } else { base }
+  listed = listed_lines(grid, asked.lines)
   if listed.is_empty() {
     fail Refusal { code: :empty_sweep, message: "a sweep needs at least one line" }
   }
 
-  sweep = Sweep(snapshot, listed)
-  study = @add_study(edit tx, console, none, :sweep(sweep))
+  work: Work = if asked.plan is none {
+    :sweep(Sweep(snapshot, listed))
+  } else {
+    :preparing(Frozen.of(Preparation(grid, listed)))
+  }
+
+  study = @add_study(edit tx, console, asked.plan.map(_ => base), work)
   @post(edit tx, console, :started(Started {
     study,
     snapshot: @snapshot_number,
-    listed: sweep.lines.size,
+    planned: asked.plan.map(_ => true),
+    listed: listed.size,
   }))
 }
 
 // The console has room for another sweep, and lists one or more lines, which all exist.
 spec fn State.may_sweep(self, console: ConsoleId, names: List<Name>?) -> Bool {
   grid = @snapshot?.intact.grid else return false
-  if @studies.count(study => study.console == console and study.work is :sweep(_)) >= 8 {
+  if @studies.count(study => study.console == console and study.work is :preparing(_) | :sweep(_))
+      >= 8 {
     return false
   }
 
@@ -329,11 +343,7 @@ pub fn State.next_job(self) -> Job? {
   }
 
   claim if result is some(job) {
-    any study in @studies {
-      study.id == job.study
-        and identical(job.grid, study.work.network())
-        and study.work.line_due() == job.line
-    }
+    any study in @studies { study.id == job.study and study.work.is_due(job.task) }
   }
 
   // The worker never rests while a console that has read everything has a study left.
@@ -371,6 +381,21 @@ pub fn State.finish_job(edit self, edit tx: Tx, id: Int, outcome: Outcome) {
     some(message) => @post(edit tx, study.console, message)
     none => @studies.push(study)  // It goes to the back, so sweeps take turns.
   }
+}
+
+// A step of preparation uses up a sweep's turn, as a check does, but there's nothing to tell.
+pub fn State.finish_step(edit self, id: Int, stepped: Frozen<Preparation>) {
+  claim if not (old @studies).any(study => study.id == id) { identical(self, old self) }
+  claim identical(self, State { ..old self, studies: @studies })
+  claim every earlier in old @studies {
+    any study in @studies {
+      if earlier.id == id { study.continues(earlier) } else { identical(study, earlier) }
+    }
+  }
+
+  var study = @remove_study(id) else return
+  study.advance(stepped)
+  @studies.push(study)
 }
 
 // Ends a study whose job couldn't be done.

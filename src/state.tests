@@ -25,12 +25,17 @@ fn Room.ask(edit self, console: ConsoleId) {
   @state.ask(edit @tx, console, WhatIf { line: "dam-town" })
 }
 
-fn Room.sweep(edit self, console: ConsoleId) { @state.start_sweep(edit @tx, console, none) }
+fn Room.sweep(edit self, console: ConsoleId, plan: Plan? = none) {
+  @state.start_sweep(edit @tx, console, SweepRequest { plan })
+}
 
 fn Room.job(self) -> Job { @state.next_job() else panic("there's no job") }
 
 fn Room.finish(edit self, job: Job) {
-  @state.finish_job(edit @tx, job.study, outage.check(job.grid, job.line))
+  match job.task {
+    :check(grid, lost) => @state.finish_job(edit @tx, job.study, outage.check(grid, lost))
+    :prepare(preparation) => @state.finish_step(job.study, Frozen.of(preparation.after_step()))
+  }
 }
 
 // Takes a console's messages, as each one's type and study.
@@ -120,8 +125,12 @@ test "a study never takes the outcome for another line or another network" {
   if each(true, false) { room.ask(ann) } else { room.sweep(ann) }
   job = room.job()
   other_grid = snapshot.prepare(triangle(80)).intact.grid
-  wrong =
-    each(Job { ..job, line: job.line.map(line => (line + 1) % 3) }, Job { ..job, grid: other_grid })
+  :check(grid, some(line)) = job.task else panic("it's the loss of a line")
+  wrong = Job {
+    ..job,
+    task: each(study.Task.check(grid, (line + 1) % 3), :check(other_grid, line)),
+  }
+
   sim.allow_panics(1)
   expect tasks.isolated(() => {
     var draft = copy room

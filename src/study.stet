@@ -1,13 +1,18 @@
 // One unfinished piece of work for a console, and what the console is told as it goes.
-import ./grid { Grid }
+import ./grid { Grid, Name }
 import ./outage { Outcome }
 import ./plan { Plan }
+import ./preparation { Preparation }
 import ./protocol { Conclusion, Finding, Message }
 import ./report
 import ./sweep { Sweep }
 
 pub type ConsoleId = distinct Int
-pub type Work = what_if(grid: Frozen<Grid>, line: Size?) | sweep(Sweep)
+
+pub type Work =
+  | what_if(grid: Frozen<Grid>, line: Size?)
+  | preparing(Frozen<Preparation>)
+  | sweep(Sweep)
 
 pub data Study {
   id: Int,
@@ -17,8 +22,9 @@ pub data Study {
   work: Work,
 }
 
-// One failure for the worker to check, or with no line, the intact network.
-pub data Job { study: Int, grid: Frozen<Grid>, line: Size? }
+// A few milliseconds of work: one outcome to check, or one step of getting a planned sweep ready.
+pub type Task = check(grid: Frozen<Grid>, lost: Size?) | prepare(Frozen<Preparation>)
+pub data Job { study: Int, task: Task }
 
 pub fn Study.is_what_if(self) -> Bool { @work is :what_if(_, _) }
 
@@ -39,7 +45,25 @@ pub spec fn Study.has_plan(self, plan: Plan?) -> Bool {
 pub spec fn Work.network(self) -> Grid {
   match self {
     :what_if(grid, _) => grid
+    :preparing(preparation) => preparation.grid
     :sweep(sweep) => sweep.intact.grid
+  }
+}
+
+// It's a sweep that has yet to check any of its lines, which are the ones that were listed.
+pub spec fn Work.is_new_sweep(self, names: List<Name>?) -> Bool {
+  match self {
+    :what_if(_, _) => false
+    :preparing(preparation) => sweep.are_listed(preparation.grid, preparation.lines, names)
+    :sweep(sweep) => sweep.covers(names) and sweep.checked == 0
+  }
+}
+
+pub spec fn Work.listed(self) -> Size {
+  match self {
+    :what_if(_, _) => 0
+    :preparing(preparation) => preparation.lines.size
+    :sweep(sweep) => sweep.lines.size
   }
 }
 
@@ -47,39 +71,59 @@ pub spec fn Work.is_unfinished(self) -> Bool {
   self is not :sweep(sweep) or sweep.checked < sweep.lines.size
 }
 
-// The line whose loss it has to check next, if any.
-pub spec fn Work.line_due(self) -> Size? {
+// It's what the work has to have done next.
+pub spec fn Work.is_due(self, task: Task) -> Bool {
   match self {
-    :what_if(_, line) => line
-    :sweep(sweep) => sweep.lines.get(sweep.checked)
+    :what_if(grid, line) => identical(task, Task.check(grid, line))
+    :preparing(preparation) => identical(task, Task.prepare(preparation))
+    :sweep(sweep) => sweep.lines.get(sweep.checked) is some(line)
+      and identical(task, Task.check(sweep.intact.grid, line))
   }
 }
 
-// It's the same console's question about the same lines, though more of them may have been checked.
+// It's the same console's question about the same lines, though more of the work may have been
+// done.
 pub spec fn Study.continues(self, earlier: Study) -> Bool {
   @id == earlier.id
     and @console == earlier.console
     and @snapshot_number == earlier.snapshot_number
     and identical(@plan_base, earlier.plan_base)
-    and if @work is :sweep(sweep) and earlier.work is :sweep(before) {
-      identical(sweep.intact, before.intact) and identical(sweep.lines, before.lines)
-    } else {
-      identical(@work, earlier.work)
+    and match (earlier.work, @work) {
+      (:preparing(before), :preparing(now)) =>
+        identical(now.grid, before.grid) and now.lines == before.lines
+      (:preparing(before), :sweep(sweep)) => before.leads_to(sweep)
+      (:sweep(before), :sweep(sweep)) =>
+        identical(sweep.intact, before.intact) and identical(sweep.lines, before.lines)
+      else => identical(@work, earlier.work)
     }
 }
 
 pub fn Study.next_job(self) -> Job {
-  claim result.study == @id
-    and identical(result.grid, @work.network())
-    and @work.line_due() == result.line
+  claim result.study == @id and @work.is_due(result.task)
 
-  match @work {
-    :what_if(grid, line) => Job { study: @id, grid, line }
+  task: Task = match @work {
+    :what_if(grid, line) => :check(grid, line)
+    :preparing(preparation) => :prepare(preparation)
     :sweep(sweep) => {
       line = sweep.next_line() else panic("an unfinished sweep has a line left")
-      Job { study: @id, grid: sweep.intact.grid, line }
+      :check(sweep.intact.grid, line)
     }
   }
+
+  Job { study: @id, task }
+}
+
+// Keeps a step of a planned sweep's preparation. After the last, the sweep proper begins.
+pub fn Study.advance(edit self, stepped: Frozen<Preparation>) {
+  claim @continues(old self)
+
+  if @work is not :preparing(before)
+      or stepped.grid != before.grid
+      or stepped.lines != before.lines {
+    panic("that's another job's preparation")
+  }
+
+  @work = if stepped.sweep() is some(sweep) { :sweep(sweep) } else { :preparing(stepped) }
 }
 
 // What a job gives the console. The study is finished once there's a last message.
@@ -100,6 +144,7 @@ pub spec fn Progress.tells_of(self, study: Study, outcome: Outcome) -> Bool {
         some(base) => answer.result.shows_planned_flows(outcome, base)
         none => answer.result.shows_every_flow(outcome)
       }
+    :preparing(_) => false
     :sweep(sweep) => @update is some(finding)
       and is_finding(finding, study, outcome)
       and if sweep.checked < sweep.lines.size {
@@ -124,6 +169,7 @@ pub spec fn Study.is_marked(self, planned: Bool?) -> Bool {
 spec fn concludes(conclusion: Conclusion, study: Study, sweep: Sweep) -> Bool {
   conclusion.study == study.id
     and conclusion.snapshot == study.snapshot_number
+    and study.is_marked(conclusion.planned)
     and conclusion.checked == sweep.lines.size
     and conclusion.failed == sweep.outcomes.count(outcome => not outcome.is_safe())
     and conclusion.intact_passed == sweep.intact.is_safe()
@@ -132,7 +178,12 @@ spec fn concludes(conclusion: Conclusion, study: Study, sweep: Sweep) -> Bool {
 
 pub fn Study.record(edit self, outcome: Outcome) -> Progress {
   claim @continues(old self) and result.tells_of(self, outcome)
-  claim outcome.lost == (old @work).line_due() and outcome.grid == @work.network()
+  claim outcome.grid == @work.network() and match old @work {
+    :what_if(_, line) => outcome.lost == line
+    :preparing(_) => false
+    :sweep(sweep) => outcome.lost == sweep.lines.get(sweep.checked)
+  }
+
   claim if old @work is :sweep(before) and @work is :sweep(sweep) {
     identical(sweep.outcomes, before.outcomes + [outcome])
   }
@@ -153,6 +204,7 @@ pub fn Study.record(edit self, outcome: Outcome) -> Progress {
 
       Progress { last: :answer(Finding { study, snapshot, planned, result: full }) }
     }
+    :preparing(_) => panic("a sweep has no outcome until it's ready")
     :sweep(sweep) => {
       // allow(slow-guard): comparing two networks costs far less than solving one.
       sweep.record(outcome)
@@ -161,6 +213,7 @@ pub fn Study.record(edit self, outcome: Outcome) -> Progress {
       conclusion = Conclusion {
         study,
         snapshot,
+        planned,
         verdict,
         checked: sweep.checked,
         failed: sweep.failed,

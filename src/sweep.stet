@@ -1,7 +1,7 @@
 // A sweep's progress through its list of failures, and its verdict.
-import ./grid { Name }
+import ./grid { Grid, Name }
 import ./outage { Outcome }
-import ./ranking
+import ./ranking { Ranking }
 import ./snapshot { Snapshot }
 
 pub type Verdict = secure | insecure
@@ -13,6 +13,7 @@ pub type Sweep {
   pub readonly failed: Size = 0,
   pub readonly outcomes: ProofOnly<List<Outcome>> = proof_only([]),
 }
+  claim @intact.lost is none
   claim every line in @lines { line < @intact.grid.lines.size }
   claim @lines.all_distinct(line => line) and ranking.puts_splits_first(@intact.grid, @lines)
   claim @outcomes.size == @checked and @checked <= @lines.size
@@ -36,13 +37,24 @@ pub fn Sweep.new(snapshot: Snapshot, listed: Set<Size>) -> Sweep {
   Sweep { intact: snapshot.intact, lines: Frozen.of(lines) }
 }
 
-// Its lines are those that a console listed by name, or all of them if it gave no list.
+pub fn Sweep.of_ranking(ranking: Ranking) -> Sweep {
+  proved require ranking.is_finished() and ranking.intact.lost is none
+  proved require ranking.lines.all_distinct(line => line)
+  proved require every line in ranking.lines { line < ranking.intact.grid.lines.size }
+
+  Sweep { intact: ranking.intact, lines: Frozen.of(ranking.order()) }
+}
+
 pub spec fn Sweep.covers(self, names: List<Name>?) -> Bool {
-  lines = @intact.grid.lines
-  listed = names else return every at in 0..lines.size { @lines.has(at) }
+  are_listed(@intact.grid, @lines, names)
+}
+
+// The lines are those that a console listed by name, or all of them if it gave no list.
+pub spec fn are_listed(grid: Grid, lines: [Size], names: List<Name>?) -> Bool {
+  listed = names else return every at in 0..grid.lines.size { lines.has(at) }
   (every name in listed {
-    any at in @lines { lines[at].name == name }
-  }) and every at in @lines { listed.has(lines[at].name) }
+    any at in lines { grid.lines.get(at)?.name == name }
+  }) and every at in lines { grid.lines.get(at) is some(line) and listed.has(line.name) }
 }
 
 pub fn Sweep.next_line(self) -> Size? { @lines.get(@checked) }

@@ -118,8 +118,8 @@ fn handle_request(console: ConsoleId, request: Request) {
     sender == console and request is :what_if(sent) and asked == sent
   }
 
-  claim before State.start_sweep(_, _, sender, names) {
-    sender == console and request is :sweep(sent) and names == sent.lines
+  claim before State.start_sweep(_, _, sender, asked) {
+    sender == console and request is :sweep(sent) and asked == sent
   }
 
   // No request is dropped: it's carried out, or else this fails.
@@ -143,7 +143,7 @@ fn handle_request(console: ConsoleId, request: Request) {
     :what_if(asked) =>
       shared_state.change(Shared, (state, tx) => state.ask(edit tx, console, asked))
     :sweep(asked) =>
-      shared_state.change(Shared, (state, tx) => state.start_sweep(edit tx, console, asked.lines))
+      shared_state.change(Shared, (state, tx) => state.start_sweep(edit tx, console, asked))
   }
 }
 

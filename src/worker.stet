@@ -1,5 +1,5 @@
-// Checks one failure at a time, on a helper thread, and chooses afresh after each. So a new
-// what-if waits only for the check that's under way and for earlier what-ifs.
+// Does one short job at a time, on a helper thread, and chooses afresh after each. So a new
+// what-if waits only for the job that's under way and for earlier what-ifs.
 import cores
 import shared_state
 import tasks
@@ -24,16 +24,40 @@ pub fn run() {
 }
 
 fn run_job(job: Job) {
-  // The study gets the outcome of its own job.
+  // The study gets the result of its own job.
   claim before State.finish_job(_, _, study, outcome) {
-    study == job.study and identical(outcome.grid, job.grid) and outcome.lost == job.line
+    study == job.study
+      and job.task is :check(grid, lost)
+      and identical(outcome.grid, grid)
+      and outcome.lost == lost
   }
 
-  // Every job's outcome is handed in, by a change that isn't rolled back.
-  claim State.finish_job returned _ and shared_state.change never failed
+  claim before State.finish_step(_, study, stepped) {
+    study == job.study
+      and job.task is :prepare(preparation)
+      and identical(stepped.grid, preparation.grid)
+      and stepped.lines == preparation.lines
+  }
 
-  // A check takes milliseconds, so even a shutdown waits for it.
-  outcome = tasks.uncanceled(forever, () => cores.compute(() => outage.check(job.grid, job.line)))
-    else panic("only a cancel or a deadline stops a check")
-  shared_state.change(Shared, (state, tx) => state.finish_job(edit tx, job.study, outcome))
+  // Every job's result is handed in, by a change that isn't rolled back.
+  claim shared_state.change never failed and match job.task {
+    :check(_, _) => State.finish_job returned _
+    :prepare(_) => State.finish_step returned _
+  }
+
+  // A job takes milliseconds, so even a shutdown waits for it.
+  match job.task {
+    :check(grid, lost) => {
+      outcome = tasks.uncanceled(forever, () => cores.compute(() => outage.check(grid, lost)))
+        else panic("only a cancel or a deadline stops a check")
+      shared_state.change(Shared, (state, tx) => state.finish_job(edit tx, job.study, outcome))
+    }
+    :prepare(preparation) => {
+      stepped = tasks.uncanceled(
+        forever,
+        () => cores.compute(() => Frozen.of(preparation.after_step())),
+      ) else panic("only a cancel or a deadline stops a step")
+      shared_state.change(Shared, (state, _) => state.finish_step(job.study, stepped))
+    }
+  }
 }

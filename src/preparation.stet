@@ -1,0 +1,46 @@
+// Gets a planned sweep ready. Its network has yet to be solved and its failures put in order, which
+// can take as long as the sweep itself. So that's done in short steps, which what-ifs can overtake.
+import ./grid { Grid }
+import ./outage
+import ./ranking { Ranking }
+import ./sweep { Sweep }
+
+pub type Preparation {
+  pub readonly grid: Frozen<Grid>,
+  pub readonly lines: List<Size>,
+  ranking: Ranking? = none,  // until the first step has solved the intact network
+}
+  claim @lines.all_distinct(line => line) and every line in @lines { line < @grid.lines.size }
+  claim if @ranking is some(ranking) {
+    identical(ranking.intact.grid, @grid)
+      and ranking.intact.lost is none
+      and ranking.lines == @lines
+  }
+
+pub fn Preparation.new(grid: Frozen<Grid>, listed: Set<Size>) -> Preparation {
+  require listed.all(line => line < grid.lines.size)
+
+  // Ties then fall as they would in a snapshot, whatever order the lines were listed in.
+  Preparation { grid, lines: listed.keys().sorted() }
+}
+
+pub fn Preparation.after_step(self) -> Preparation {
+  claim identical(result.grid, @grid) and result.lines == @lines
+
+  var ranking = @ranking else Ranking(Frozen.of(outage.check(@grid, none)), @lines)
+  if @ranking is not none { ranking.step() }
+  Preparation { ..self, ranking }
+}
+
+// Returns none until there are no steps left.
+pub fn Preparation.sweep(self) -> Sweep? {
+  claim if result is some(sweep) { @leads_to(sweep) }
+
+  ranking = try @ranking
+  if ranking.is_finished() { Sweep.of_ranking(ranking) } else { none }
+}
+
+// The sweep is of the same network and the same failures, and has them all still to check.
+pub spec fn Preparation.leads_to(self, sweep: Sweep) -> Bool {
+  identical(sweep.intact.grid, @grid) and is_permutation(sweep.lines, @lines) and sweep.checked == 0
+}
