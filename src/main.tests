@@ -549,6 +549,124 @@ test "a plan's figures have the snapshot's limits, and it has no other fields" w
   })
 }
 
+data StationEdit { generation_mw: u8?, demand_mw: u8? }
+data PlanSketch { stations: List<StationEdit>, is_open: List<Bool> }
+
+// Returns a plan, and the snapshot that a console would have to load in its place.
+fn remedy(network: Description, parts: PlanSketch) -> (Plan, Description) {
+  var plan = Plan {}, replaced = Description { ..network, lines: [] }
+  for at, change in parts.stations.first_items(network.stations.size) {
+    edit station = replaced.stations[network.stations.size - 1 - at]
+    var figures = Figures { name: station.name }
+    if change.generation_mw is some(mw) {
+      station.generation_mw = grid.Mw(mw)
+      figures.generation_mw = station.generation_mw
+    }
+
+    if change.demand_mw is some(mw) {
+      station.demand_mw = grid.Mw(mw)
+      figures.demand_mw = station.demand_mw
+    }
+
+    plan.stations.push(figures)
+  }
+
+  for at, line in network.lines {
+    if parts.is_open.get(at) == true {
+      plan.open.push(line.name)
+    } else {
+      replaced.lines.push(line)
+    }
+  }
+
+  (plan, replaced)
+}
+
+// The result that a loaded network gave, as it would read with the open lines put back at 0.
+fn with_open_lines(result: Report, network: Description) -> Report {
+  shown = result.flows else panic("there are no flows")
+  Report {
+    ..result,
+    flows: network.lines.map(line => {
+      shown.first_where(load => load.line == line.name)
+        else report.LineLoad { line: line.name, flow_mw: 0, limit_mw: line.limit_mw }
+    }),
+  }
+}
+
+test "a plan gives the results that loading its network would" (
+  parts: samples.Sketch,
+  edits: PlanSketch,
+) with scenarios {
+  set_time_limit(120s)
+  with_server(() => {
+    // With every line doubled, most plans leave the network whole.
+    var network = samples.sketch(parts)
+    network.lines.append(network.lines.map(line => grid.LineDescription {
+      ..line,
+      name: "{line.name}-twin",
+    }))
+
+    (plan, replaced) = remedy(network, edits)
+    _ = load("a", network)
+    swept = messages(send("a", planned_sweep(none, plan)))
+    if swept is [:error(refused)] {
+      expect refused.code is :plan_splits
+      expect send("a", snapshot(replaced)) == refusal(
+        "bad_network",
+        "station {(refused.stations else [])[0]} has no route to the slack station",
+      )
+      return
+    }
+
+    intact = answer_to(planned_what_if(none, plan)).result
+    answers = replaced.lines.map(line => answer_to(planned_what_if(line.name, plan)).result)
+    [:loaded(loaded)] = messages(send("a", snapshot(replaced))) else panic("it wasn't loaded")
+    expect intact == with_open_lines(loaded.result, network)
+    for at, line in replaced.lines {
+      expect answers[at] == with_open_lines(answer_to(what_if(line.name)).result, network)
+    }
+
+    wanted = messages(send("a", sweep_all))
+    expect sweep_results(swept) == sweep_results(wanted)
+    expect swept.last() is some(:verdict(end))
+      and wanted.last() is some(:verdict(real))
+      and end == protocol.Conclusion { ..real, study: 1, snapshot: 1, planned: true }
+  })
+}
+
+test "plans that race each other and a snapshot hold for their own study and network"
+    with scenarios {
+  with_server(() => {
+    _ = load("instructor", triangle(80))
+    requests = [
+      planned_sweep(none, generating("town", 10)),
+      planned_what_if("dam-town", generating("town", 15)),
+      sweep_all,
+      snapshot(triangle(77)),
+    ]
+    replies = simulate(only: [], () => tasks.map_index(4, i => send("console-{i}", requests[i])))
+    for at, generation_mw in [10, 15, 0] {
+      heard = messages(replies[at])
+      match heard.last() {
+        some(:answer(answer)) => expect answer.result.passed
+          and (answer.result.flows else [])[0].limit_mw
+            == if answer.snapshot == 1 { 80 } else { 77 }
+        some(:verdict(end)) => expect (end.verdict is :secure) == (at == 0 and end.snapshot == 1)
+        some(:superseded(notice)) => expect notice.snapshot == 1 and notice.by_snapshot == 2
+        else => panic("a request wasn't finished")
+      }
+
+      for message in heard {
+        if message is :checked(finding) | :answer(finding) {
+          expect finding.result.slack_mw == grid.Mw(-generation_mw)
+          expect (finding.planned is none) == (at == 2)
+        }
+      }
+    }
+  })
+}
+
 // ---- Sweeps that are under way
 // Work takes no time in a scene. So these tests hold a sweep up by leaving its results unread.
 

@@ -190,7 +190,58 @@ test "a console may run eight sweeps, and can still ask a what-if" {
   room.sweep(bo)
 }
 
-type Step = ask | sweep | load | start_job | finish_job | catch_up
+test "a what-if overtakes a planned sweep at every step of getting it ready" {
+  var (room, ann, bo) = open_room()
+  room.load(samples.chain(100, 100))
+  room.sweep(ann, Plan {})
+  asker = each(ann, bo)
+  var steps = 0
+  while room.job().task is :prepare(_) {
+    room.state.ask(edit room.tx, asker, WhatIf { plan: Plan {} })
+    expect room.work(2) == [room.state.last_study, 1]
+    _ = room.read(ann)
+    steps += 1
+  }
+
+  expect steps == 5
+}
+
+test "a planned sweep takes turns with the others, and its what-ifs wait in line" {
+  var (room, ann, bo) = open_room()
+  room.sweep(ann, Plan {})
+  room.sweep(bo)
+  room.ask(bo)
+  room.state.ask(edit room.tx, ann, WhatIf { plan: Plan {} })
+  room.ask(bo)
+  expect room.work(3) == [3, 4, 5]
+  _ = room.read(bo)
+  expect room.work(6) == [1, 2, 1, 2, 1, 2]
+  expect room.read(ann) == ["started 1", "answer 4", "checked 1"]
+}
+
+test "planned sweeps count toward a console's eight, even before they're ready" {
+  var (room, ann, _) = open_room()
+  for _ in 0..4 {
+    room.sweep(ann)
+    room.sweep(ann, Plan {})
+  }
+
+  expect room.sweep(ann, each(none, Plan {})) fails Refusal { code: :too_many_sweeps, .. }
+}
+
+test "a planned sweep never takes the preparation of other lines or another network" {
+  var (room, ann, _) = open_room()
+  room.sweep(ann, Plan {})
+  (limit_mw, listed) = each((80, Set<Size>.of([0, 1, 2])), (100, Set<Size>.of([0, 1])))
+  other = Preparation(snapshot.prepare(triangle(grid.Mw(limit_mw))).intact.grid, listed)
+  sim.allow_panics(1)
+  expect tasks.isolated(() => {
+    var draft = copy room
+    draft.finish(Job { study: 1, task: :prepare(Frozen.of(other)) })
+  }) fails tasks.StopReport { .. }
+}
+
+type Step = ask | sweep | planned_sweep | load | start_job | finish_job | catch_up
 
 test "whatever happens in between, each study ends once and then says nothing" (steps: List<Step>) {
   var (room, ann, _) = open_room()
@@ -199,6 +250,7 @@ test "whatever happens in between, each study ends once and then says nothing" (
     match step {
       :ask => room.ask(ann)
       :sweep => room.sweep(ann) catch Refusal { code: :too_many_sweeps, .. } {}
+      :planned_sweep => room.sweep(ann, Plan {}) catch Refusal { code: :too_many_sweeps, .. } {}
       :load => room.load()
       :start_job => if running is none { running = room.state.next_job() }
       :finish_job => if running.take() is some(job) { room.finish(job) }
