@@ -83,6 +83,13 @@ pub fn Mesh.check_flows(self, message: Str, lost: Str?) {
   }
 }
 
+// With the spare open and nothing lost, the flows are the chosen ones too.
+pub fn Mesh.check_spare_open(self, answer: Str) {
+  @check_flows(answer, none)
+  flows = json.decode<Finding>(answer).result.flows else panic("there are no flows")
+  if flows != @loads_without_spare { panic("the planned flows are wrong") }
+}
+
 // Checks all of a sweep's `checked` messages, given the network's `loaded`.
 pub fn Mesh.check_sweep(self, loaded: Str, messages: [Text]) {
   reports = messages.map(message => json.decode<Finding>(message).result)

@@ -124,6 +124,35 @@ fn try_known_flows(port: net.Port) {
   }
 
   network.check_sweep(loaded, client.results)
+  try_plans_beside_a_sweep(port, network, client.results)
+}
+
+fn without_labels(results: [Text]) -> List<Text> {
+  results.map(line => Text(line.cut_text(`"result":`).1 else panic("there's no result")))
+}
+
+// One console's plans change nothing that another hears, and a snapshot ends them like any study.
+fn try_plans_beside_a_sweep(port: net.Port, network: Mesh, alone: [Text]) {
+  var sweeper = Client(port), planner = Client(port)
+  sweeper.send(sweep_all)
+  _ = sweeper.receive("started")
+  planner.send(`{"type":"sweep","plan":{"stations":[{"name":"s7","demand_mw":900}],"open":["l2"]}}`)
+  if not planner.receive("started").contains(`"listed":999}`) { panic("wrong lines were listed") }
+  for _ in 0..20 {
+    planner.send(`{"type":"what_if","plan":{"open":["` + mesh.spare + `"]}}`)
+    network.check_spare_open(planner.receive("answer"))
+  }
+
+  // The planned sweep spent its first turns on getting ready, so it's still running after this.
+  _ = sweeper.receive("verdict")
+  if without_labels(sweeper.results) != without_labels(alone) { panic("a plan changed a sweep") }
+
+  sweeper.send(network.snapshot_request())
+  _ = sweeper.receive("loaded")
+  _ = planner.receive("superseded")
+  if planner.results.is_empty() { panic("the planned sweep got no turns") }
+  Net.shutdown(planner.socket)
+  if planner.socket.next_line(edit planner.lines) { panic("a superseded sweep said more") }
 }
 
 // A refusal is ready at once, but it has to wait for the answer to the what-if that came before it.
@@ -136,8 +165,44 @@ fn try_replies_in_order(port: net.Port) {
 // With reactances from both extremes, ranking has to solve every failure in full.
 fn try_slowest_snapshot(port: net.Port) {
   var client = Client(port)
+  start = Clock.monotonic()
   client.send(largest_snapshot(is_extreme: true))
   _ = client.receive("loaded")
+  try_what_ifs_beside_plans(port, Clock.monotonic() - start)
+}
+
+// It has figures for every station, and opens a line as often as a request has room for.
+fn largest_planned_sweep() -> Text {
+  stations = List.filled_by(500, i => `{"name":"` + long_name(i) + `","generation_mw":7}`)
+  open = List.filled(14_900, json.quote(long_name(999)))
+  `{"type":"sweep","plan":{"stations":[`
+    + stations.join(",")
+    + `],"open":[`
+    + open.join(",")
+    + "]}}"
+}
+
+// Each planned sweep takes as long to get ready as the snapshot took to load. No what-if waits for
+// it.
+fn try_what_ifs_beside_plans(port: net.Port, time_to_load: Duration) {
+  request = largest_planned_sweep()
+  var planners = List.filled_by(8, _ => Client(port)), asker = Client(port)
+  for edit planner in planners {
+    for _ in 0..8 { planner.send(request) }
+    for _ in 0..8 { _ = planner.receive("started") }
+  }
+
+  for line in 0..20 {
+    start = Clock.monotonic()
+    asker.send(what_if(line))
+    _ = asker.receive("answer")
+    if Clock.monotonic() - start > time_to_load / 4 { panic("a what-if was held up") }
+  }
+
+  asker.send(largest_snapshot())
+  for edit planner in planners {
+    for _ in 0..8 { _ = planner.receive("superseded") }
+  }
 }
 
 // A last request needs no newline, even at the largest size.
