@@ -127,12 +127,15 @@ fn position_of(station: Str, positions: Map<Text, Size>) -> Size {
 }
 
 pub fn Grid.without_lines(self, names: Set<Name>) -> Grid {
+  claim result.stations == @stations and result.slack == @slack
+  claim identical(result.lines, @lines.filter(line => not names.has(line.name)))
+
   Grid { ..self, lines: @lines.filter(line => not names.has(line.name)) }
 }
 
 // The stations are the same ones, in the same order, with other figures.
 pub fn Grid.with_powers(take self, take stations: List<Station>) -> Grid {
-  proved require stations.size == @stations.size
+  require stations.size == @stations.size
   proved require every at, station in stations { station.name == @stations[at].name }
 
   Grid { ..self, stations }

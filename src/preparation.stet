@@ -10,6 +10,7 @@ pub type Preparation {
   pub readonly lines: List<Size>,
   ranking: Ranking? = none,  // until the first step has solved the intact network
 }
+  claim not @lines.is_empty()
   claim @lines.all_distinct(line => line) and every line in @lines { line < @grid.lines.size }
   claim if @ranking is some(ranking) {
     identical(ranking.intact.grid, @grid)
@@ -18,7 +19,10 @@ pub type Preparation {
   }
 
 pub fn Preparation.new(grid: Frozen<Grid>, listed: Set<Size>) -> Preparation {
-  require listed.all(line => line < grid.lines.size)
+  require not listed.is_empty() and listed.all(line => line < grid.lines.size)
+  claim identical(result.grid, grid)
+  claim every line in listed { result.lines.has(line) }
+  claim every line in result.lines { listed.has(line) }
 
   // Ties then fall as they would in a snapshot, whatever order the lines were listed in.
   Preparation { grid, lines: listed.keys().sorted() }

@@ -13,6 +13,10 @@ pub Request is Json { tag = :member("type") }
 pub data WhatIf { line: Name? = none, plan: Plan? = none }
   where line is not none or plan is not none, "\"line\": is needed"
 
+pub fn WhatIf.losses(self) -> List<Name> {
+  if @line is some(name) { [name] } else { [] }
+}
+
 // With no list, it covers every line that isn't open.
 pub data SweepRequest { lines: List<Name>? = none, plan: Plan? = none }
 

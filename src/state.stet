@@ -58,6 +58,12 @@ pub type State {
     }
   }
 
+  // A snapshot's number stands for one network, whatever plans are tried on it.
+  claim every method {
+    @snapshot_number > old @snapshot_number
+      or (@snapshot_number == old @snapshot_number and identical(@snapshot, old @snapshot))
+  }
+
   // A console's number is never given out again.
   claim every method { @last_console >= old @last_console }
 
@@ -177,10 +183,9 @@ spec fn State.is_told_superseded(self, study: Study) -> Bool {
 }
 
 pub fn State.ask(edit self, edit tx: Tx, console: ConsoleId, asked: WhatIf) fails Refusal {
-  claim if asked.plan is none and asked.line is some(name) {
-    succeeds == (old @snapshot is some(current) and current.intact.grid.has_line(name))
-  }
-
+  claim succeeds
+    == (old @snapshot is some(current)
+      and can_study(current.intact.grid, asked.plan, asked.losses()))
   claim if fails { identical(self, old self) }
   claim if succeeds {
     @added_study(old self, console) is some(study)
@@ -191,15 +196,14 @@ pub fn State.ask(edit self, edit tx: Tx, console: ConsoleId, asked: WhatIf) fail
   }
 
   base = @current_snapshot().intact.grid
-  losses: List<Name> = if asked.line is some(name) { [name] } else { [] }
-  grid = if asked.plan is some(plan) { apply(plan, base, losses) } else { base }
+  grid = network_to_study(base, asked.plan, asked.losses())
   line = asked.line.map(name => find_line(grid, name))
   _ = @add_study(edit tx, console, asked.plan.map(_ => base), :what_if(grid, line))
 }
 
 pub fn State.start_sweep(edit self, edit tx: Tx, console: ConsoleId, asked: SweepRequest)
     fails Refusal {
-  claim if asked.plan is none { succeeds == (old self).may_sweep(console, asked.lines) }
+  claim succeeds == (old self).may_sweep(console, asked)
   claim if fails { identical(self, old self) }
   claim if succeeds {
     @added_study(old self, console) is some(study)
@@ -209,7 +213,7 @@ pub fn State.start_sweep(edit self, edit tx: Tx, console: ConsoleId, asked: Swee
         :started(Started {
           study: study.id,
           snapshot: @snapshot_number,
-          planned: asked.plan.map(_ => true),
+          planned: if asked.plan is none { none } else { true },
           listed: study.work.listed(),
         }),
       ])
@@ -224,42 +228,65 @@ pub fn State.start_sweep(edit self, edit tx: Tx, console: ConsoleId, asked: Swee
     }
   }
 
-  base = snapshot.intact.grid
-  grid = if asked.plan is some(plan) { apply(plan, base, asked.lines else []) } else { base }
+  work = new_sweep(snapshot, asked)
+  study = @add_study(edit tx, console, asked.plan.map(_ => snapshot.intact.grid), work)
+  @post(edit tx, console, :started(Started {
+    study,
+    snapshot: @snapshot_number,
+    planned: if asked.plan is none { none } else { true },
+    listed: work.listed(),
+  }))
+}
+
+fn new_sweep(snapshot: Snapshot, asked: SweepRequest) -> Work fails Refusal {
+  claim succeeds == can_sweep(snapshot.intact.grid, asked)
+  claim if succeeds {
+    result.is_new_sweep(asked.lines) and result.is_unfinished() and match asked.plan {
+      some(plan) => plan.gives(snapshot.intact.grid, result.network())
+      none => identical(result.network(), snapshot.intact.grid)
+    }
+  }
+
+  grid = network_to_study(snapshot.intact.grid, asked.plan, asked.lines else [])
   listed = listed_lines(grid, asked.lines)
   if listed.is_empty() {
     fail Refusal { code: :empty_sweep, message: "a sweep needs at least one line" }
   }
 
-  work: Work = if asked.plan is none {
-    :sweep(Sweep(snapshot, listed))
-  } else {
-    :preparing(Frozen.of(Preparation(grid, listed)))
-  }
-
-  study = @add_study(edit tx, console, asked.plan.map(_ => base), work)
-  @post(edit tx, console, :started(Started {
-    study,
-    snapshot: @snapshot_number,
-    planned: asked.plan.map(_ => true),
-    listed: listed.size,
-  }))
+  if asked.plan is none { return :sweep(Sweep(snapshot, listed)) }
+  :preparing(Frozen.of(Preparation(grid, listed)))
 }
 
-// The console has room for another sweep, and lists one or more lines, which all exist.
-spec fn State.may_sweep(self, console: ConsoleId, names: List<Name>?) -> Bool {
+// The console has room for another sweep, and there's a snapshot that it can be made of.
+spec fn State.may_sweep(self, console: ConsoleId, asked: SweepRequest) -> Bool {
   grid = @snapshot?.intact.grid else return false
-  if @studies.count(study => study.console == console and study.work is :preparing(_) | :sweep(_))
-      >= 8 {
-    return false
-  }
-
-  listed = names else return grid.lines.size > 0
-  listed.size > 0 and every name in listed { grid.has_line(name) }
+  can_sweep(grid, asked)
+    and @studies.count(
+      study => study.console == console and study.work is :preparing(_) | :sweep(_)
+    ) < 8
 }
 
-// The console's new study, if that's the only change to the studies.
+// A sweep has to be of one or more lines.
+spec fn can_sweep(grid: Grid, asked: SweepRequest) -> Bool {
+  can_study(grid, asked.plan, asked.lines else []) and match asked.lines {
+    some(listed) => listed.size > 0
+    none => any line in grid.lines { not opens(asked.plan, line.name) }
+  }
+}
+
+// The network has the lines that are to be lost, and any plan fits it.
+spec fn can_study(grid: Grid, plan: Plan?, losses: [Name]) -> Bool {
+  (every name in losses { grid.has_line(name) })
+    and (plan is not some(given) or given.fits(grid, losses))
+}
+
+spec fn opens(plan: Plan?, name: Str) -> Bool {
+  plan is some(given) and any open in given.open { open == name }
+}
+
+// The console's new study, if that's the only change to the studies and no snapshot was loaded.
 spec fn State.added_study(self, earlier: State, console: ConsoleId) -> Study? {
+  if @snapshot_number != earlier.snapshot_number { return none }
   study = try @studies.last()
   if study.console == console and identical(@studies, earlier.studies + [study]) {
     study
@@ -304,8 +331,20 @@ fn State.current_snapshot(self) -> Snapshot {
   @snapshot else fail Refusal { code: :no_snapshot, message: "send a snapshot first" }
 }
 
-fn apply(plan: Plan, base: Grid, losses: [Name]) -> Frozen<Grid> {
-  Frozen.of(plan.apply(base, losses) catch flaw { fail protocol.bad_plan(flaw) })
+// With no plan, a study shares the snapshot's own network.
+fn network_to_study(base: Frozen<Grid>, plan: Plan?, losses: [Name]) -> Frozen<Grid> {
+  claim succeeds == (plan is not some(given) or given.fits(base, losses))
+  claim if succeeds {
+    if plan is some(given) { given.gives(base, result) } else { identical(result, base) }
+  }
+
+  claim if succeeds {
+    (every name in losses { result.has_line(name) == base.has_line(name) })
+      and (result.lines.size > 0) == any line in base.lines { not opens(plan, line.name) }
+  }
+
+  given = plan else return base
+  Frozen.of(given.apply(base, losses) catch flaw { fail protocol.bad_plan(flaw) })
 }
 
 fn listed_lines(grid: Grid, names: List<Name>?) -> Set<Size> {
@@ -317,6 +356,12 @@ fn listed_lines(grid: Grid, names: List<Name>?) -> Set<Size> {
   claim if succeeds {
     every at, line in grid.lines {
       result.has(at) == if names is some(listed) { listed.has(line.name) } else { true }
+    }
+  }
+
+  claim if succeeds {
+    every name in names else [] {
+      any at in result { grid.lines[at].name == name }
     }
   }
 

@@ -59,7 +59,8 @@ pub spec fn Work.is_new_sweep(self, names: List<Name>?) -> Bool {
   }
 }
 
-pub spec fn Work.listed(self) -> Size {
+// How many failures a sweep has to check in all.
+pub fn Work.listed(self) -> Size {
   match self {
     :what_if(_, _) => 0
     :preparing(preparation) => preparation.lines.size

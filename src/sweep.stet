@@ -53,7 +53,7 @@ pub spec fn Sweep.covers(self, names: List<Name>?) -> Bool {
 pub spec fn are_listed(grid: Grid, lines: [Size], names: List<Name>?) -> Bool {
   listed = names else return every at in 0..grid.lines.size { lines.has(at) }
   (every name in listed {
-    any at in lines { grid.lines.get(at)?.name == name }
+    any at in lines { grid.lines.get(at) is some(line) and line.name == name }
   }) and every at in lines { grid.lines.get(at) is some(line) and listed.has(line.name) }
 }
 
