@@ -4,7 +4,8 @@ A grid study server for control room trainees. A console sends it a network over
 the loss of any one line would do. A **sweep** tests many lines in the background, likely trouble
 first, and streams the overloads and isolated areas that it finds. A **what-if** tests one line, and
 overtakes every sweep. All consoles share one network, and a new **snapshot** of it supersedes every
-unfinished study. Flows come from the linear (DC) model, where they divide according to reactance.
+unfinished study. A study can carry a **plan**, to try a remedy without changing that network. Flows
+come from the linear (DC) model, where they divide according to reactance.
 
 ## Running it
 
@@ -56,14 +57,14 @@ a timeout or a shutdown cuts short isn't carried out.
 | Request | Its fields | Reply |
 |-|-|-|
 | `snapshot` | `slack`, `stations` and `lines`, as above | `loaded`, with the snapshot's number, `tolerance_mw` and the intact network's `result` |
-| `what_if` | `line`, the name of the one to lose | `answer`, with a `result` |
-| `sweep` | `lines`, a list of names. Leave it out to test every line | `started`. Then comes a `checked` for each line, and a `verdict` of `secure` or `insecure` |
+| `what_if` | `line`, the name of the one to lose, and optionally a `plan` | `answer`, with a `result` |
+| `sweep` | `lines`, a list of names. Leave it out to test every line. It may have a `plan` too | `started`. Then comes a `checked` for each line, and a `verdict` of `secure` or `insecure` |
 
 | The server may also send | When |
 |-|-|
 | `superseded` | A new snapshot, `by_snapshot`, ended this `study`. It takes the place of an `answer` or a `verdict` |
 | `abandoned` | A fault in the server ended this `study`. It takes their place too |
-| `error` | A request was refused, and changed nothing. It has a `message`, and a `code`: `bad_request`, `bad_network`, `no_snapshot`, `unknown_line`, `empty_sweep` or `too_many_sweeps` |
+| `error` | A request was refused, and changed nothing. It has a `message`, and a `code`: `bad_request`, `bad_network`, `no_snapshot`, `unknown_line`, `empty_sweep`, `too_many_sweeps`, `bad_plan` or `plan_splits` |
 | `closing` | The connection is ending. The `reason` is `not_json`, `too_long`, `idle`, `full` or `shutdown` |
 
 | A `result` has | Meaning |
@@ -82,10 +83,31 @@ intact flow, and may be negative. Losses whose figures are equal, or differ only
 come in either order, but one that adds even a watt comes before one that adds nothing. A result
 still lists the overloads that were there before, and fails for them.
 
+**Plans.** A `plan` holds for its one study, which is of the current snapshot with the plan applied:
+
+```json
+{"type":"sweep","plan":{"stations":[{"name":"town","generation_mw":46}],"open":["mill-town"]}}
+```
+
+- Either field may be left out or empty. Each of the `stations`, which may include the slack, can
+  give a `generation_mw`, a `demand_mw` or both, in place of the snapshot's. The lines in `open` are
+  switched out, and stay in `flows` at 0. A repeated one counts once.
+- Every rule about results and their order goes by the planned network, and "intact" means with the
+  plan applied and nothing lost. A what-if with a plan may leave out `line` to see that. A sweep
+  with no `lines` lists every line that isn't open.
+- Each `answer`, `started`, `checked` and `verdict` of the study has `"planned":true`, even if the
+  plan is empty. A study with no plan has no such field.
+- The `error` is `plan_splits` if the open lines alone cut stations off, and its `stations` lists
+  them in the snapshot's order. It's `bad_plan` if a station is unknown or listed twice, or if the
+  study asks for the loss of an open line. Opening a line that doesn't exist is an `unknown_line`.
+- In the room, it's a study like any other. What-ifs overtake a planned sweep even while it's
+  getting ready.
+
 **Limits.** A network has up to 500 stations and 1,000 lines, and has to be connected. Names have 1
 to 64 bytes. Powers and limits are 0 to 1,000,000 MW, with up to six decimal places. Reactances are
 0.000001 to 1,000,000, in any one unit. A request is at most 1 MiB. There can be 100 consoles, each
 with 8 sweeps. On the largest network, a what-if took about 10 ms and a whole sweep 6 seconds.
+Each planned sweep has its own copy of the network, so a room full of them took about 430 MB.
 
 ## What's proved, checked and tested
 
@@ -93,19 +115,28 @@ The proofs start at a request that has been read, and end with the messages in a
 They're about calls that return, so they don't rule out a panic.
 
 Proved, for every input:
-- **The network** that's studied is the one that was described, and no name in it is used twice.
-  It's refused as split only if it is.
+- **The network** that's loaded is the one that was described, and no name in it is used twice.
+  It's refused as split only if it is. A study with no plan is of that network.
+- **A planned study** is of the snapshot whose number it carries, with the plan's figures and without
+  its open lines. Below, that's the study's network. Its `answer`, `started`, `checked` and
+  `verdict` are marked as planned, and no other study's are.
+- **A plan changes nothing else.** Starting a study, or getting a planned sweep ready, leaves the
+  snapshot, its number and every other study as they were. A refused study changes nothing.
+- **A plan is refused** exactly when it names a station or a line that isn't there, lists a station
+  twice, opens a line that's to be lost, or cuts a station off.
 - **A study is of what was asked.** A what-if is of the line with exactly that name. A sweep is of
   the listed lines, or all of them, and checks none twice. Either one is accepted if there's a
-  snapshot that has those lines, unless the sweep is empty or the console already has eight.
-- **Secure** is a sweep's verdict only if each listed name has a passing result on the current
+  snapshot that has those lines, unless its plan is refused, the sweep is empty or the console
+  already has eight.
+- **Secure** is a sweep's verdict only if each listed name has a passing result on the study's
   network, and the intact network passes too. It's insecure only if one of those failed.
 - **A result passes** exactly when every station has a route to the slack station, and every flow
   that was worked out is within its line's limit.
 - **A result names** the lost line, exactly the stations with no such route, and exactly the lines
   over their limits, with their flows. Nothing flows among those stations or on the lost line.
 - **`loaded` and `answer` show every line's flow,** and those are the numbers that passed the
-  balance check below, whose tolerance is the one that `loaded` states.
+  balance check below, whose tolerance is the one that `loaded` states. An open line is shown in its
+  place, at 0.
 - **The worker hands in the result of each job that it takes,** to that job's study, or else
   abandons the study.
 - **Each result that the worker hands in, and any verdict,** goes into the outbox of the console
@@ -121,9 +152,10 @@ Proved, for every input:
 Checked on every call:
 - Flows balance at each connected station to within **0.001 MW**, in exact arithmetic. It's proved
   that no result can be made without passing that check, but only tested that the solver passes it.
-- A study takes a result only for its own network, and for the line that it's waiting for.
+- A study takes a result only for its own network, and for the line that it's waiting for. A
+  planned sweep takes a step of preparation only for its own network and lines.
 
-If either check failed, the study would be `abandoned`, or for a snapshot the connection would be
+If one of those checks failed, the study would be `abandoned`, or for a snapshot the connection would be
 dropped.
 
 Only tested:
@@ -132,9 +164,13 @@ Only tested:
   that are known in advance.
 - The order among the splits, and among the other failures, including that new trouble comes first.
   It's compared with full checks of drawn networks.
-- That sweeps take turns.
+- That sweeps take turns, and that a planned one gets ready, in steps that are too short to hold up
+  a what-if.
+- That a plan's messages match those that follow the loading of its network, down to each flow and
+  the order of a sweep. They're compared on drawn networks and plans.
 - An isolated area's total generation and demand.
-- Reading requests, including a last one with no newline, and what an `error` says.
+- Reading requests, including a last one with no newline, and what an `error` says, such as the
+  stations in a `plan_splits`.
 - That a request is read promptly while a sweep is streaming, even to a slow console. A what-if can
   only overtake once it has been read.
 - That messages get from the outbox to the console once and in order, and that nothing else is sent
