@@ -136,21 +136,27 @@ fn try_plans_beside_a_sweep(port: net.Port, network: Mesh, alone: [Text]) {
   var sweeper = Client(port), planner = Client(port)
   sweeper.send(sweep_all)
   _ = sweeper.receive("started")
-  planner.send(`{"type":"sweep","plan":{"stations":[{"name":"s7","demand_mw":900}],"open":["l2"]}}`)
+  planned = `{"type":"sweep","plan":{"stations":[{"name":"s7","demand_mw":900}],"open":["l2"]}}`
+  planner.send(planned)
   if not planner.receive("started").contains(`"listed":999}`) { panic("wrong lines were listed") }
   for _ in 0..20 {
     planner.send(`{"type":"what_if","plan":{"open":["` + mesh.spare + `"]}}`)
     network.check_spare_open(planner.receive("answer"))
   }
 
-  // The planned sweep spent its first turns on getting ready, so it's still running after this.
   _ = sweeper.receive("verdict")
   if without_labels(sweeper.results) != without_labels(alone) { panic("a plan changed a sweep") }
 
+  _ = planner.receive("verdict")
+  if planner.results.size != 999 { panic("the planned sweep left results out") }
+
+  // The snapshot is sent once this sweep has given its first result.
+  planner.send(planned)
+  _ = planner.receive("started")
+  if not planner.socket.next_line(edit planner.lines) { panic("the planned sweep gave no result") }
   sweeper.send(network.snapshot_request())
   _ = sweeper.receive("loaded")
   _ = planner.receive("superseded")
-  if planner.results.is_empty() { panic("the planned sweep got no turns") }
   Net.shutdown(planner.socket)
   if planner.socket.next_line(edit planner.lines) { panic("a superseded sweep said more") }
 }
