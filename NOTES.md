@@ -1,7 +1,9 @@
 # Notes
 
 ## Open questions
-None.
+- What's the verdict of a sweep that's stopped before anything has failed? Summing up its results so
+  far would give `secure`, which rule 1 forbids, and `insecure` would report trouble that nobody has
+  found. For now it's a third value, `incomplete`, which only a stopped sweep can have.
 
 ## Rules that must always hold
 1. I'm told "secure" only after every failure that I listed has been checked and has passed.
@@ -23,6 +25,10 @@ None.
 13. Every `answer`, `started`, `checked` and `verdict` of a study with a plan says that it's
     planned, and no other message does.
 14. Getting a planned sweep ready doesn't hold up anyone's what-if, even on the largest network.
+15. After its verdict, a stopped sweep says nothing more, and the verdict's counts match the results
+    that I was sent.
+16. My `stop` ends my one sweep and nothing else. Every other study, mine or anyone's, has the
+    results that it would have had.
 
 ## Other rules
 - Consoles share one network, so a snapshot from any of them replaces it for all.
@@ -40,6 +46,10 @@ None.
   where rounding leaves it in doubt whether its losses add an overload.
 - Sweeps take turns, one failure at a time. A planned sweep is `started` at once, and spends its
   first turns on putting its failures in order. At worst, that takes as long as checking them.
+- A planned sweep can be stopped before it's ready. Its `intact_passed` is still the planned
+  network's, so that network is solved first. If the sweep ends meanwhile, it's an `unknown_study`.
+- A `stop` goes by its `study`'s value, so 3.0 is study 3. A whole number that's negative or huge is
+  an `unknown_study`, and one in quotes is a `bad_request`.
 - A `plan`, a `line` or a `lines` that's null counts as left out. Nothing inside a plan may be null,
   so a figure that a console failed to work out isn't taken for the snapshot's.
 - Even a snapshot that's the same as the last supersedes unfinished studies. Results from before it
