@@ -9,7 +9,7 @@ import server/scenarios { checkpoint, send_sigterm, wait, write_bytes }
 import ./grid { Description, Name }
 import ./outage
 import ./plan { Figures, Plan }
-import ./protocol { Finding, Message, Request, SweepRequest, WhatIf }
+import ./protocol { Finding, Message, Request, StopRequest, SweepRequest, WhatIf }
 import ./report { Report }
 import ./samples { triangle, valley, weak_ring }
 
@@ -894,6 +894,53 @@ test "studies that race a snapshot end once, with the truth about their own netw
       }
 
       expect heard.all(earlier => earlier is :started(_) | :checked(_))
+    }
+  })
+}
+
+// ---- Stopping a sweep
+
+fn stop(study: Int) -> Text { json.encode(Request.stop(StopRequest { study })) }
+
+const unknown_study = refusal("unknown_study", "this console has no running sweep with that number")
+
+test "a stop is answered with the sweep's verdict, after the results on their way" with scenarios {
+  with_server(() => {
+    _ = load("a", congested_ring())
+    start = start_long_sweep("a")
+    text = start + send("a", stop(1))
+    sent = sweep_results(messages(text)).size
+    expect 0 < sent < 100
+      and text.ends_with(
+        `{"type":"verdict","study":1,"snapshot":1,"verdict":"insecure",`
+          + "\"checked\":{sent},\"failed\":{sent},"
+          + `"intact_passed":false,"stopped":true}`
+      )
+  })
+}
+
+test "only a running sweep can be stopped" with scenarios {
+  with_server(() => {
+    expect send("a", stop(1)) == unknown_study
+    _ = load("a", triangle())
+    finished = send("a", sweep_all)
+    expect finished.contains("verdict") and not finished.contains("stopped")
+    expect answer_to(what_if("dam-town")).study == 2
+    for study in -1..=3 { expect send("a", stop(study)) == unknown_study }
+
+    _ = load("a", congested_ring())
+    start = start_long_sweep("a")
+    _ = load("b", triangle())
+    expect messages(start + receive("a")).last() is some(:superseded(notice)) and notice.study == 3
+    expect send("a", stop(3)) == unknown_study
+  })
+}
+
+test "a stop needs a whole number, and has no other fields" with scenarios {
+  with_server(() => {
+    for fields in ["", `,"study":1.5`, `,"study":"1"`, `,"study":null`, `,"study":1,"plan":{}`] {
+      expect messages(send("a", `{"type":"stop"` + fields + "}")) is [:error(error)]
+        and error.code is :bad_request
     }
   })
 }

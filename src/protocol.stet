@@ -6,7 +6,7 @@ import ./plan { Plan, PlanFlaw }
 import ./report { Report }
 import ./sweep { Verdict }
 
-pub type Request = snapshot(Description) | what_if(WhatIf) | sweep(SweepRequest)
+pub type Request = snapshot(Description) | what_if(WhatIf) | sweep(SweepRequest) | stop(StopRequest)
 pub Request is Json { tag = :member("type") }
 
 // With no line, it's of the planned network with nothing lost.
@@ -19,6 +19,8 @@ pub fn WhatIf.losses(self) -> List<Name> {
 
 // With no list, it covers every line that isn't open.
 pub data SweepRequest { lines: List<Name>? = none, plan: Plan? = none }
+
+pub data StopRequest { study: Int }
 
 pub type Message =
   | loaded(Loaded)
@@ -48,6 +50,7 @@ pub data Conclusion {
   checked: Size,
   failed: Size,
   intact_passed: Bool,
+  stopped: Bool? = none,  // true if a `stop` ended the sweep, and otherwise left out
 }
 
 pub data Superseded { study: Int, snapshot: Int, by_snapshot: Int }
@@ -62,6 +65,7 @@ pub type Code =
   | too_many_sweeps
   | bad_plan
   | plan_splits
+  | unknown_study
 
 pub data Closing { reason: CloseReason }
 pub type CloseReason = not_json | too_long | idle | full | shutdown
@@ -92,6 +96,10 @@ pub fn bad_network(flaw: Flaw) -> Refusal {
 
 pub fn unknown_line(name: Str) -> Refusal {
   Refusal { code: :unknown_line, message: "no line is named {name}" }
+}
+
+pub fn unknown_study() -> Refusal {
+  Refusal { code: :unknown_study, message: "this console has no running sweep with that number" }
 }
 
 pub fn bad_plan(flaw: PlanFlaw) -> Refusal {

@@ -319,6 +319,25 @@ fn State.add_study(
   @last_study
 }
 
+// The network that has to be solved before this sweep can be stopped, if the sweep isn't ready yet.
+pub fn State.network_to_solve(self, console: ConsoleId, id: Int) -> Frozen<Grid>? {
+  at = try @find_sweep(console, id)
+  if @studies[at].work is :preparing(preparation) { preparation.grid } else { none }
+}
+
+// Ends one of the console's sweeps. If one of its jobs is under way, finish_job drops the result.
+pub fn State.stop(edit self, edit tx: Tx, console: ConsoleId, id: Int, solved: Frozen<Outcome>?)
+    fails Refusal {
+  study = @studies.remove(@find_sweep(console, id) else fail protocol.unknown_study())
+  @post(edit tx, console, :verdict(study.conclude_early(solved)))
+}
+
+fn State.find_sweep(self, console: ConsoleId, id: Int) -> Size? {
+  @studies.find_where(
+    study => study.id == id and study.console == console and not study.is_what_if()
+  )
+}
+
 pub fn State.has_studies(self, console: ConsoleId) -> Bool {
   @studies.any(study => study.console == console)
 }

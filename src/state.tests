@@ -241,6 +241,75 @@ test "a planned sweep never takes the preparation of other lines or another netw
   }) fails tasks.StopReport { .. }
 }
 
+// Returns the verdict, and leaves it in the outbox.
+fn Room.stop(edit self, console: ConsoleId, id: Int) -> protocol.Conclusion {
+  solved = @state.network_to_solve(console, id).map(grid => Frozen.of(outage.check(grid, none)))
+  @state.stop(edit @tx, console, id, solved)
+  some(:verdict(end)) = @state.outboxes.at(console).last() else panic("there's no verdict")
+  end
+}
+
+test "a stopped sweep counts the results in the outbox, but not the check that's under way" {
+  var (room, ann, _) = open_room()
+  room.load(samples.weak_ring())
+  room.sweep(ann)
+  _ = room.work(3)
+  _ = room.read(ann)
+  running = room.job()
+  end = room.stop(ann, 1)
+  room.finish(running)
+  expect end.verdict is :insecure and (end.checked, end.failed, end.stopped) == (3, 2, true)
+  expect room.read(ann) == ["verdict 1"] and room.state.next_job() is none
+}
+
+test "a sweep that's stopped before anything has failed is incomplete, and never secure" {
+  var (room, ann, _) = open_room()
+  room.sweep(ann)
+  checked = each(0..3)
+  _ = room.work(checked)
+  end = room.stop(ann, 1)
+  expect end.verdict is :incomplete and (end.checked, end.failed) == (checked, 0)
+}
+
+test "at every step of getting ready, a stopped sweep tells of its planned network" {
+  var (room, ann, _) = open_room()
+
+  // The plan overloads a network that passes, or cures one that doesn't.
+  is_cure = each(true, false)
+  room.load(samples.chain(100, if is_cure { 98 } else { 99 }))
+  figures = plan.Figures { name: "99", demand_mw: if is_cure { 0 } else { 2 } }
+  room.sweep(ann, Plan { stations: [figures] })
+  _ = room.work(each(0..=5))
+  running = room.job()
+  end = room.stop(ann, 1)
+  room.finish(running)
+  expect (end.planned, end.checked, end.failed, end.intact_passed) == (true, 0, 0, is_cure)
+  expect end.verdict == if is_cure { :incomplete } else { :insecure }
+  expect room.read(ann) == ["started 1", "verdict 1"] and room.state.next_job() is none
+}
+
+test "a stopped sweep never takes another outcome for that of its intact network" {
+  var (room, ann, _) = open_room()
+  room.sweep(ann, Plan {})
+  loss = outage.check(room.state.current_snapshot().intact.grid, 0)
+  solved = each(none, snapshot.prepare(triangle(80)).intact, Frozen.of(loss))
+  sim.allow_panics(1)
+  expect tasks.isolated(() => {
+    var draft = copy room
+    draft.state.stop(edit draft.tx, ann, 1, solved)
+  }) fails tasks.StopReport { .. }
+}
+
+test "a waiting what-if or an abandoned sweep can't be stopped, and nor can another's sweep" {
+  var (room, ann, bo) = open_room()
+  room.ask(ann)
+  room.sweep(ann)
+  room.sweep(bo, each(none, Plan {}))
+  room.state.abandon(edit room.tx, 2)
+  expect room.stop(ann, each(0..=4)) fails Refusal { code: :unknown_study, .. }
+  expect room.work(2) == [1, 3]
+}
+
 type Step = ask | sweep | planned_sweep | load | start_job | finish_job | catch_up
 
 test "whatever happens in between, each study ends once and then says nothing" (steps: List<Step>) {

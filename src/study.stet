@@ -175,6 +175,8 @@ spec fn concludes(conclusion: Conclusion, study: Study, sweep: Sweep) -> Bool {
     and conclusion.failed == sweep.outcomes.count(outcome => not outcome.is_safe())
     and conclusion.intact_passed == sweep.intact.is_safe()
     and (conclusion.verdict is :secure) == (conclusion.failed == 0 and conclusion.intact_passed)
+    and conclusion.verdict is not :incomplete
+    and conclusion.stopped is none
 }
 
 pub fn Study.record(edit self, outcome: Outcome) -> Progress {
@@ -223,5 +225,33 @@ pub fn Study.record(edit self, outcome: Outcome) -> Progress {
 
       Progress { update, last: :verdict(conclusion) }
     }
+  }
+}
+
+// Sums up a sweep that's stopped with failures left to check, so it's never secure. A sweep that
+// isn't ready yet has to be given the outcome of its intact network.
+pub fn Study.conclude_early(self, solved: Frozen<Outcome>?) -> Conclusion {
+  (checked, failed, intact_passed) = match @work {
+    :what_if(_, _) => panic("a what-if can't be stopped")
+    :preparing(preparation) => {
+      intact = solved else panic("the planned network wasn't solved")
+      if intact.lost is not none or intact.grid != preparation.grid {
+        panic("that's another network's outcome")
+      }
+
+      (0, 0, intact.passes())
+    }
+    :sweep(sweep) => (sweep.checked, sweep.failed, sweep.intact.passes())
+  }
+
+  Conclusion {
+    study: @id,
+    snapshot: @snapshot_number,
+    planned: @planned(),
+    verdict: if failed == 0 and intact_passed { :incomplete } else { :insecure },
+    checked,
+    failed,
+    intact_passed,
+    stopped: true,
   }
 }

@@ -4,7 +4,8 @@ import ./outage { Outcome }
 import ./ranking { Ranking }
 import ./snapshot { Snapshot }
 
-pub type Verdict = secure | insecure
+// Only a sweep that was stopped can be incomplete.
+pub type Verdict = secure | insecure | incomplete
 
 pub type Sweep {
   pub readonly intact: Frozen<Outcome>,
@@ -72,7 +73,7 @@ pub fn Sweep.record(edit self, outcome: Outcome) {
 
 // Returns none until every failure has been checked, even if one has already failed.
 pub fn Sweep.verdict(self) -> Verdict? {
-  claim (result is none) == (@checked < @lines.size)
+  claim (result is none) == (@checked < @lines.size) and result is not some(:incomplete)
   claim if result is some(:secure) { @has_passed_everything() }
 
   // There are no false alarms either.

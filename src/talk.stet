@@ -6,6 +6,8 @@ import net
 import shared_state
 import tasks
 import server/listener
+import ./grid { Grid }
+import ./outage { Outcome }
 import ./protocol { CloseReason, Closing, Message, Refusal, Request }
 import ./snapshot
 import ./state { Shared, State, posted_to }
@@ -128,6 +130,7 @@ fn handle_request(console: ConsoleId, request: Request) {
       :snapshot(_) => State.load returned _
       :what_if(_) => State.ask returned _
       :sweep(_) => State.start_sweep returned _
+      :stop(_) => State.stop returned _
     }
   }
 
@@ -144,7 +147,19 @@ fn handle_request(console: ConsoleId, request: Request) {
       shared_state.change(Shared, (state, tx) => state.ask(edit tx, console, asked))
     :sweep(asked) =>
       shared_state.change(Shared, (state, tx) => state.start_sweep(edit tx, console, asked))
+    :stop(asked) => {
+      unsolved = shared_state.read(Shared, state => state.network_to_solve(console, asked.study))
+      solved = unsolved.map(grid => solve_intact(grid))
+      shared_state.change(Shared, (state, tx) => state.stop(edit tx, console, asked.study, solved))
+    }
   }
+}
+
+// A verdict says whether the intact network passes. This isn't left to the worker, since what-ifs
+// can keep that busy for good.
+fn solve_intact(grid: Frozen<Grid>) -> Frozen<Outcome> {
+  cores.compute(() => Frozen.of(outage.check(grid, none)))
+    else fail listener.EndReason.draining  // A shutdown canceled it.
 }
 
 fn refuse(console: ConsoleId, refusal: Refusal) {
