@@ -919,6 +919,125 @@ test "a stop is answered with the sweep's verdict, after the results on their wa
   })
 }
 
+// Reads up to and including the next message that isn't one of a sweep's results.
+fn Reader.until_notice(edit self) -> List<Message> {
+  var heard = List<Message>()
+  while heard.last() is none | some(:checked(_)) {
+    heard.push(@next() else panic("the connection was closed"))
+  }
+
+  heard
+}
+
+// Starts a sweep, and returns its number and its first result.
+fn Reader.begin(edit self, request: Str) -> (Int, Report) {
+  @send(request)
+  some(:started(started)) = @next() else panic("it wasn't started")
+  some(:checked(first)) = @next() else panic("there's no result")
+  (started.study, first.result)
+}
+
+test "a sweep of the largest network is stopped after its first result, planned or not"
+    with scenarios {
+  set_time_limit(120s)
+  plan = each(none, Plan { stations: [Figures { name: "s250", demand_mw: 440 }] })
+  with_server(() => {
+    _ = load("instructor", samples.twin_ring())
+    var console = Reader()
+    (study, first) = console.begin(json.encode(Request.sweep(SweepRequest { plan })))
+    if plan is none {
+      expect first.overloads.map(each => each.flow_mw.abs()) == [179.640719]
+    }
+
+    console.send(stop(study))
+    heard = console.until_notice()
+    sent = 1 + sweep_results(heard).size
+    expect sent < 1000
+      and heard.last() is some(:verdict(end))
+      and end == protocol.Conclusion {
+        study,
+        snapshot: 1,
+        planned: plan.map(_ => true),
+        verdict: :insecure,
+        checked: sent,
+        failed: sent,
+        intact_passed: plan is none,
+        stopped: true,
+      }
+  })
+}
+
+fn results_of(heard: [Message], study: Int) -> List<Report> {
+  sweep_results(heard.filter(each => each is :checked(finding) and finding.study == study))
+}
+
+fn verdicts_of(heard: [Message], study: Int) -> List<protocol.Conclusion> {
+  heard.filter_map(each => if each is :verdict(end) and end.study == study {
+    some(end)
+  } else {
+    none
+  })
+}
+
+test "a stop frees one of a console's eight places, and the other seven sweeps go on as they were"
+    with scenarios {
+  set_time_limit(120s)
+  with_server(() => {
+    _ = load("instructor", samples.twin_ring())
+    alone = sweep_results(send_and_close(sweep_all))
+    var console = Reader(), heard = List<Message>()
+    for _ in 0..9 {
+      console.send(sweep_all)
+      heard.append(console.until_notice())
+    }
+
+    expect heard.last() is some(:error(error)) and error.code is :too_many_sweeps
+    while results_of(heard, 5).is_empty() { heard.push(console.next() else panic("no result")) }
+    console.send(stop(5))
+    heard.append(console.until_notice())
+    expect heard.last() is some(:verdict(end)) and end.study == 5 and end.stopped == true
+    console.send(sweep_all)
+    heard.append(console.until_notice())
+    expect heard.last() is some(:started(_))
+
+    Net.shutdown(console.socket)
+    heard.append(console.rest())
+    expect verdicts_of(heard, 5) is [end] and end.checked == results_of(heard, 5).size
+    for study in [2, 3, 4, 6, 7, 8, 9] {
+      expect results_of(heard, study) == alone
+      expect verdicts_of(heard, study) is [end]
+        and (end.checked, end.failed, end.stopped) == (1000, 1000, none)
+    }
+  })
+}
+
+test "another console can't stop my sweep, and I hear nothing of its attempt" with scenarios {
+  set_time_limit(120s)
+  with_server(() => {
+    _ = load("instructor", samples.twin_ring())
+    var console = Reader()
+    (study, _) = console.begin(sweep_all)
+    expect send("b", stop(study)) == unknown_study
+    expect console.until_notice() is [.., :verdict(end)]
+      and (end.checked, end.stopped) == (1000, none)
+  })
+}
+
+test "a stopped sweep can't be stopped again, and isn't superseded" with scenarios {
+  set_time_limit(120s)
+  with_server(() => {
+    _ = load("instructor", samples.twin_ring())
+    var console = Reader()
+    (study, _) = console.begin(sweep_all)
+    console.send("{stop(study)}\n{stop(study)}")
+    expect console.until_notice() is [.., :verdict(end)] and end.stopped == true
+    expect console.until_notice() is [:error(error)] and error.code is :unknown_study
+    _ = load("instructor", triangle())
+    Net.shutdown(console.socket)
+    expect console.rest().is_empty()
+  })
+}
+
 test "only a running sweep can be stopped" with scenarios {
   with_server(() => {
     expect send("a", stop(1)) == unknown_study

@@ -59,6 +59,18 @@ pub fn chain(stations: Size, limit_mw: Power) -> Description {
   }
 }
 
+// Two parallel lines join each of 500 stations to the next. Each carries 90 MW, and the loss of any
+// one overloads its twin.
+pub fn twin_ring() -> Description {
+  Description {
+    slack: "s0",
+    stations: List.filled_by(500, i => {
+      Station { name: "s{i}", demand_mw: if i == 250 { 360 } else { 0 } }
+    }),
+    lines: List.filled_by(1000, i => line("s{i / 2}-s{(i / 2 + 1) % 500}-{i % 2}", 0.1, 100)),
+  }
+}
+
 // Each line runs from the dam to the station that its name begins with, as "town-2" does.
 pub fn spokes(demands: [(Str, Power)], limits: [(Str, Power)]) -> Description {
   Description {
