@@ -11,7 +11,7 @@ import ./outage
 import ./plan { Figures, Plan }
 import ./protocol { Finding, Message, Request, StopRequest, SweepRequest, WhatIf }
 import ./report { Report }
-import ./samples { triangle, valley, weak_ring }
+import ./samples { results_of, triangle, valley, verdicts_of, weak_ring }
 
 const sweep_all = `{"type":"sweep"}`
 
@@ -967,18 +967,6 @@ test "a sweep of the largest network is stopped after its first result, planned 
   })
 }
 
-fn results_of(heard: [Message], study: Int) -> List<Report> {
-  sweep_results(heard.filter(each => each is :checked(finding) and finding.study == study))
-}
-
-fn verdicts_of(heard: [Message], study: Int) -> List<protocol.Conclusion> {
-  heard.filter_map(each => if each is :verdict(end) and end.study == study {
-    some(end)
-  } else {
-    none
-  })
-}
-
 test "a stop frees one of a console's eight places, and the other seven sweeps go on as they were"
     with scenarios {
   set_time_limit(120s)
@@ -1035,6 +1023,37 @@ test "a stopped sweep can't be stopped again, and isn't superseded" with scenari
     _ = load("instructor", triangle())
     Net.shutdown(console.socket)
     expect console.rest().is_empty()
+  })
+}
+
+test "stops that race their sweeps, each other and a snapshot get one reply, and a true one"
+    with scenarios {
+  with_server(() => {
+    _ = load("instructor", triangle())
+    plans = [none, generating("town", 10), generating("mill", 400)]
+    replies = simulate(only: [], () => tasks.map_index(4, i => {
+      plan = plans.get(i) else return send_and_close(snapshot(triangle()))
+
+      // Each console tries every number, and only one of those can be its own.
+      sweep = json.encode(Request.sweep(SweepRequest { plan }))
+      send_and_close([sweep, stop(1), stop(2), stop(3)].join("\n"))
+    }))
+
+    for at, heard in replies[..3] {
+      :started(started) = heard[0] else panic("it wasn't started")
+      story = heard.filter(each => each is not :error(_))
+      refusals = heard.count(each => each is :error(error) and error.code is :unknown_study)
+      results = results_of(heard, started.study)
+      expect story.size == results.size + 2
+      if story.last() is some(:verdict(end)) {
+        expect (end.checked, end.failed) == (results.size, results.count(each => not each.passed))
+        expect end.intact_passed == (at != 2)
+          and refusals == if end.stopped is none { 3 } else { 2 }
+        expect (end.verdict is :secure) == (at != 2 and results.size == 3)
+      } else {
+        expect story.last() is some(:superseded(_)) and refusals == 3
+      }
+    }
   })
 }
 
@@ -1207,6 +1226,28 @@ test "a console that listens to its sweeps for over an hour gets their verdicts"
     wait(2h)
     heard = messages(receive("a"))
     expect sweep_results(heard).size == 10 and heard.last() is some(:verdict(_))
+  })
+}
+
+test "a stop doesn't wait for the worker, even if its sweep's network has yet to be solved"
+    with scenarios {
+  scenarios.run(slow_main, () => {
+    _ = load("a", weak_ring())
+    _ = send("b", what_if("dam-town"))  // This keeps the worker busy.
+    for (request, verdict, intact_passed) in [
+      (Text(sweep_all), "incomplete", true),
+      (planned_sweep(none, generating("town", 46)), "incomplete", true),
+      (planned_sweep(none, generating("mill", 90)), "insecure", false),
+    ] {
+      [:started(started)] = messages(send("a", request)) else panic("it wasn't started")
+      expect send("a", stop(started.study)).ends_with(
+        "\"verdict\":\"{verdict}\",\"checked\":0,\"failed\":0,"
+          + "\"intact_passed\":{intact_passed},\"stopped\":true}"
+      )
+    }
+
+    wait(30m)
+    expect messages(receive("b")) is [:answer(_)] and receive("a") == ""
   })
 }
 

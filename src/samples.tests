@@ -1,5 +1,7 @@
-// Networks that several modules' tests share.
+// Networks and helpers that several modules' tests share.
 import ./grid { Description, LineDescription, Mw, Power, Reactance, Station }
+import ./protocol { Conclusion, Message }
+import ./report { Report }
 
 // A line named after its ends, as in "dam-town".
 pub fn line(name: Str, reactance: Reactance = 1.0, limit_mw: Power = 1000) -> LineDescription {
@@ -122,4 +124,16 @@ pub fn sketch(parts: Sketch) -> Description {
 
 fn sketch_line(name: Str, parts: LineSketch) -> LineDescription {
   line(name, "1e{parts.decades}".to_float() else panic("that's a number"), Mw(parts.limit_mw))
+}
+
+pub fn results_of(heard: [Message], study: Int) -> List<Report> {
+  heard.filter_map(each => {
+    if each is :checked(finding) and finding.study == study { some(finding.result) } else { none }
+  })
+}
+
+pub fn verdicts_of(heard: [Message], study: Int) -> List<Conclusion> {
+  heard.filter_map(each => {
+    if each is :verdict(end) and end.study == study { some(end) } else { none }
+  })
 }

@@ -3,6 +3,7 @@ import json
 import sim
 import ./samples { triangle }
 import ./worker
+import ./report
 
 type Room { state: State = State {}, tx: Tx = Tx.for_test() }
 
@@ -340,5 +341,78 @@ test "whatever happens in between, each study ends once and then says nothing" (
       "started checked checked superseded",
       "started checked checked checked verdict",
     ].has(story.join(" "))
+  }
+}
+
+type Move = sweep | planned_sweep | stop(study: u8) | start_job | finish_job | catch_up
+
+fn Room.hear(edit self, console: ConsoleId, edit heard: List<Message>) {
+  for message in @state.take_messages(edit @tx, console) {
+    heard.push(json.decode<Message>(message.line()))
+  }
+}
+
+fn Room.hear_out(edit self, console: ConsoleId, edit heard: List<Message>) {
+  @hear(console, edit heard)
+  while @state.next_job() is some(job) {
+    @finish(job)
+    @hear(console, edit heard)
+  }
+}
+
+// What a sweep of the weak ring finds, if it has the room to itself.
+fn results_alone(plan: Plan?) -> List<report.Report> {
+  var (room, ann, _) = open_room()
+  var heard = List<Message>()
+  room.load(samples.weak_ring())
+  room.sweep(ann, plan)
+  room.hear_out(ann, edit heard)
+  samples.results_of(heard, 1)
+}
+
+test "whenever sweeps are stopped, each verdict counts what was sent, and no other sweep changes" (
+  moves: List<(Bool, Move)>,
+) {
+  var (room, ann, bo) = open_room()
+  room.load(samples.weak_ring())
+  remedy = Plan { stations: [plan.Figures { name: "town", generation_mw: 46 }] }
+  var running: Job? = none, heard = List<Message>(), stopped = Set<Int>()
+  var sweeps = List<(ConsoleId, Plan?)>()
+  for (is_ann, move) in moves {
+    console = if is_ann { ann } else { bo }
+    match move {
+      :sweep | :planned_sweep => {
+        given = if move is :sweep { none } else { some(remedy) }
+        room.sweep(console, given) catch Refusal { code: :too_many_sweeps, .. } { continue }
+        sweeps.push((console, given))
+      }
+      :stop(drawn) => {
+        id = Int(drawn) % (sweeps.size + 2)
+        room.hear(console, edit heard)
+        if sweeps.get(id - 1)?.0 == console and samples.verdicts_of(heard, id).is_empty() {
+          _ = room.stop(console, id)
+          stopped.add(id)
+        } else {
+          expect room.stop(console, id) fails Refusal { code: :unknown_study, .. }
+        }
+      }
+      :start_job => if running is none { running = room.state.next_job() }
+      :finish_job => if running.take() is some(job) { room.finish(job) }
+      :catch_up => room.hear(console, edit heard)
+    }
+  }
+
+  if running is some(job) { room.finish(job) }
+  for console in [ann, bo, ann] { room.hear_out(console, edit heard) }
+  for at, (_, given) in sweeps {
+    (results, alone) = (samples.results_of(heard, at + 1), results_alone(given))
+    [end] = samples.verdicts_of(heard, at + 1) else panic("there isn't just one verdict")
+    expect (end.checked, end.failed) == (results.size, results.count(each => not each.passed))
+    if stopped.has(at + 1) {
+      expect end.stopped == true and results == alone[..results.size]
+      expect end.verdict == if results.is_empty() { :incomplete } else { :insecure }
+    } else {
+      expect end.stopped is none and results == alone
+    }
   }
 }
