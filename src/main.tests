@@ -9,7 +9,7 @@ import server/scenarios { checkpoint, send_sigterm, wait, write_bytes }
 import ./grid { Description, Name }
 import ./outage
 import ./plan { Figures, Plan }
-import ./protocol { Finding, Message, Request, StopRequest, SweepRequest, WhatIf }
+import ./protocol { Finding, Message, Request, SweepRequest, WhatIf }
 import ./report { Report }
 import ./samples { results_of, triangle, valley, verdicts_of, weak_ring }
 
@@ -900,7 +900,9 @@ test "studies that race a snapshot end once, with the truth about their own netw
 
 // ---- Stopping a sweep
 
-fn stop(study: Int) -> Text { json.encode(Request.stop(StopRequest { study })) }
+fn stop(study: Int) -> Text { stop_spelled("{study}") }
+
+fn stop_spelled(study: Str) -> Text { `{"type":"stop","study":` + study + "}" }
 
 const unknown_study = refusal("unknown_study", "this console has no running sweep with that number")
 
@@ -1079,6 +1081,25 @@ test "a stop needs a whole number, and has no other fields" with scenarios {
     for fields in ["", `,"study":1.5`, `,"study":"1"`, `,"study":null`, `,"study":1,"plan":{}`] {
       expect messages(send("a", `{"type":"stop"` + fields + "}")) is [:error(error)]
         and error.code is :bad_request
+    }
+  })
+}
+
+test "a study's number goes by its exact value, however it's spelled" with scenarios {
+  with_server(() => {
+    _ = load("a", congested_ring())
+    start = start_long_sweep("a")
+    text = start + send("a", stop_spelled(each("1.0", "1e0", "10e-1", "0.1E+1")))
+    expect messages(text).last() is some(:verdict(end)) and end.stopped == true
+
+    long = "9".repeat(1_000_000)
+    for whole in ["-0", "18446744073709551617", "1.5e30", "-1e400", long, "1e{long}"] {
+      expect send("a", stop_spelled(whole)) == unknown_study
+    }
+
+    for fraction in ["0.5", "1.00000000000000000001", "1e-400", "{long}.5", "1e-{long}"] {
+      expect send("a", stop_spelled(fraction))
+        == refusal("bad_request", `"study": must be a whole number`)
     }
   })
 }

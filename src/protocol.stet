@@ -20,7 +20,25 @@ pub fn WhatIf.losses(self) -> List<Name> {
 // With no list, it covers every line that isn't open.
 pub data SweepRequest { lines: List<Name>? = none, plan: Plan? = none }
 
-pub data StopRequest { study: Int }
+// An Int field would refuse some whole numbers, such as 3.0 and 1e30.
+pub data StopRequest { study: json.Number }
+  where is_whole(study), "\"study\": must be a whole number"
+
+// Returns none if the number is too large to have been given out.
+pub fn StopRequest.id(self) -> Int? { plain_spelling(@study).to_int() }
+
+fn is_whole(number: json.Number) -> Bool {
+  spelling = plain_spelling(number)
+  (digits, exponent) = spelling.cut('e')
+  places = digits.cut('.').1?.size else 0
+  power = exponent else "0"
+  if power.to_int() is some(shift) { places <= shift } else { not power.starts_with("-") }
+}
+
+// It has no spare zeros, and an exponent only if the number is tiny or huge.
+fn plain_spelling(number: json.Number) -> Text {
+  json.normalize(number.source) catch _ { panic("a number is valid JSON") }
+}
 
 pub type Message =
   | loaded(Loaded)

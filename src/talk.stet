@@ -148,9 +148,10 @@ fn handle_request(console: ConsoleId, request: Request) {
     :sweep(asked) =>
       shared_state.change(Shared, (state, tx) => state.start_sweep(edit tx, console, asked))
     :stop(asked) => {
-      unsolved = shared_state.read(Shared, state => state.network_to_solve(console, asked.study))
+      id = asked.id() else fail protocol.unknown_study()
+      unsolved = shared_state.read(Shared, state => state.network_to_solve(console, id))
       solved = unsolved.map(grid => solve_intact(grid))
-      shared_state.change(Shared, (state, tx) => state.stop(edit tx, console, asked.study, solved))
+      shared_state.change(Shared, (state, tx) => state.stop(edit tx, console, id, solved))
     }
   }
 }
