@@ -174,7 +174,9 @@ fn try_slowest_snapshot(port: net.Port) {
   start = Clock.monotonic()
   client.send(largest_snapshot(is_extreme: true))
   _ = client.receive("loaded")
-  try_what_ifs_beside_plans(port, Clock.monotonic() - start)
+  time_to_load = Clock.monotonic() - start
+  try_what_ifs_beside_stops(port, time_to_load)
+  try_what_ifs_beside_plans(port, time_to_load)
 }
 
 // It has figures for every station, and opens a line as often as a request has room for.
@@ -198,17 +200,62 @@ fn try_what_ifs_beside_plans(port: net.Port, time_to_load: Duration) {
     for _ in 0..8 { _ = planner.receive("started") }
   }
 
-  for line in 0..20 {
-    start = Clock.monotonic()
-    asker.send(what_if(line))
-    _ = asker.receive("answer")
-    if Clock.monotonic() - start > time_to_load / 4 { panic("a what-if was held up") }
-  }
-
+  asker.ask_promptly(time_to_load / 4)
   asker.send(largest_snapshot())
   for edit planner in planners {
     for _ in 0..8 { _ = planner.receive("superseded") }
   }
+}
+
+fn Client.ask_promptly(edit self, limit: Duration) {
+  for line in 0..20 {
+    start = Clock.monotonic()
+    @send(what_if(line))
+    _ = @receive("answer")
+    if Clock.monotonic() - start > limit { panic("a what-if was held up") }
+  }
+}
+
+// Returns the request that would stop the new sweep.
+fn Client.start_sweep(edit self, request: Str) -> Text {
+  @send(request)
+  study = json.parse(@receive("started")).at("study").int()
+  json.object().put("type", "stop").put("study", study).finish()
+}
+
+// None of these sweeps is ready, so each stop has a network to solve. No what-if waits for them.
+fn try_what_ifs_beside_stops(port: net.Port, time_to_load: Duration) {
+  var planners = List.filled_by(50, _ => Client(port)), asker = Client(port), stops = List<Text>()
+  for edit planner in planners {
+    stops.push(List.filled_by(8, _ => planner.start_sweep(`{"type":"sweep","plan":{}}`)).join("\n"))
+  }
+
+  for at, planner in planners { planner.send(stops[at]) }
+  asker.ask_promptly(time_to_load / 4)
+  wanted = `"verdict":"incomplete","checked":0,"failed":0,"intact_passed":true,"stopped":true}`
+  for edit planner in planners {
+    for _ in 0..8 {
+      verdict = planner.receive("verdict")
+      if not verdict.ends_with(wanted) { panic("wrong verdict: {verdict}") }
+    }
+  }
+}
+
+// The verdict counts every result that was sent, and is the last word. The stop is of the largest
+// size.
+fn try_stop(port: net.Port) {
+  var client = Client(port)
+  stop = client.start_sweep(sweep_all)
+  if not client.socket.next_line(edit client.lines) { panic("the sweep gave no result") }
+  client.send(stop.pad_end(1 << 20))
+  verdict = client.receive("verdict")
+  sent = 1 + client.results.size
+  if not verdict.contains("\"verdict\":\"incomplete\",\"checked\":{sent},\"failed\":0,") {
+    panic("wrong verdict after {sent} results: {verdict}")
+  }
+
+  Net.shutdown(client.socket)
+  if client.socket.next_line(edit client.lines) { panic("a stopped sweep said more") }
 }
 
 // A last request needs no newline, even at the largest size.
@@ -236,6 +283,7 @@ fn main() {
 
   try_full_room(port)
   try_whole_sweep(port)
+  try_stop(port)
   try_replies_in_order(port)
   try_last_request(port)
   try_known_flows(port)
