@@ -321,6 +321,12 @@ fn State.add_study(
 
 // The network that has to be solved before this sweep can be stopped, if the sweep isn't ready yet.
 pub fn State.network_to_solve(self, console: ConsoleId, id: Int) -> Frozen<Grid>? {
+  claim every study in @studies {
+    if study.id == id and study.console == console and study.work is :preparing(preparation) {
+      identical(result, some(preparation.grid))
+    }
+  }
+
   at = try @find_sweep(console, id)
   if @studies[at].work is :preparing(preparation) { preparation.grid } else { none }
 }
@@ -328,6 +334,31 @@ pub fn State.network_to_solve(self, console: ConsoleId, id: Int) -> Frozen<Grid>
 // Ends one of the console's sweeps. If one of its jobs is under way, finish_job drops the result.
 pub fn State.stop(edit self, edit tx: Tx, console: ConsoleId, id: Int, solved: Frozen<Outcome>?)
     fails Refusal {
+  claim succeeds == any study in old @studies {
+    study.id == id and study.console == console and study.work is :preparing(_) | :sweep(_)
+  }
+
+  claim if fails { identical(self, old self) }
+
+  // That sweep is gone, and the other studies keep their progress and their turns.
+  claim if succeeds {
+    identical(@studies, (old @studies).filter(study => study.id != id))
+  }
+
+  claim identical(self, State { ..old self, studies: @studies, outboxes: @outboxes })
+
+  // Its verdict follows whatever was waiting, and nobody else hears of it.
+  claim if succeeds {
+    @outbox(console).last() is some(:verdict(conclusion))
+      and @has_posted(old self, console, [:verdict(conclusion)])
+      and any study in old @studies { study.id == id and study.is_summed_up(conclusion, solved) }
+  }
+
+  // Stopping early is no way to be told "secure".
+  claim if succeeds {
+    @outbox(console).last() is some(:verdict(conclusion)) and conclusion.verdict is not :secure
+  }
+
   study = @studies.remove(@find_sweep(console, id) else fail protocol.unknown_study())
   @post(edit tx, console, :verdict(study.conclude_early(solved)))
 }
@@ -432,6 +463,16 @@ pub fn State.finish_job(edit self, edit tx: Tx, id: Int, outcome: Outcome) {
   claim every Study.record(recorder, _) returned progress {
     @has_posted(old self, recorder.console, progress.messages())
       and @studies.any(study => study.id == id) == (progress.last is none)
+  }
+
+  // A sweep that goes on keeps the result that it has just told, so a stop will count it.
+  claim every kept in @studies {
+    kept.id != id or any earlier in old @studies {
+      earlier.id == id
+        and earlier.work is :sweep(before)
+        and kept.work is :sweep(sweep)
+        and identical(sweep.outcomes, before.outcomes + [outcome])
+    }
   }
 
   claim every other in old @studies {

@@ -231,6 +231,8 @@ pub fn Study.record(edit self, outcome: Outcome) -> Progress {
 // Sums up a sweep that's stopped with failures left to check, so it's never secure. A sweep that
 // isn't ready yet has to be given the outcome of its intact network.
 pub fn Study.conclude_early(self, solved: Frozen<Outcome>?) -> Conclusion {
+  claim @is_summed_up(result, solved)
+
   (checked, failed, intact_passed) = match @work {
     :what_if(_, _) => panic("a what-if can't be stopped")
     :preparing(preparation) => {
@@ -254,4 +256,27 @@ pub fn Study.conclude_early(self, solved: Frozen<Outcome>?) -> Conclusion {
     intact_passed,
     stopped: true,
   }
+}
+
+// It's the verdict of this sweep if it's stopped now. It counts the results that were recorded, and
+// is insecure exactly if one of them or the intact network failed.
+pub spec fn Study.is_summed_up(self, conclusion: Conclusion, solved: Frozen<Outcome>?) -> Bool {
+  is_clean = conclusion.failed == 0 and conclusion.intact_passed
+  conclusion.study == @id
+    and conclusion.snapshot == @snapshot_number
+    and @is_marked(conclusion.planned)
+    and conclusion.stopped == true
+    and (if is_clean { conclusion.verdict is :incomplete } else { conclusion.verdict is :insecure })
+    and match @work {
+      :what_if(_, _) => false
+      :preparing(preparation) => conclusion.checked == 0
+        and conclusion.failed == 0
+        and solved is some(intact)
+        and intact.grid == preparation.grid
+        and intact.lost is none
+        and conclusion.intact_passed == intact.is_safe()
+      :sweep(sweep) => conclusion.checked == sweep.outcomes.size
+        and conclusion.failed == sweep.outcomes.count(outcome => not outcome.is_safe())
+        and conclusion.intact_passed == sweep.intact.is_safe()
+    }
 }

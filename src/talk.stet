@@ -124,6 +124,10 @@ fn handle_request(console: ConsoleId, request: Request) {
     sender == console and request is :sweep(sent) and asked == sent
   }
 
+  claim before State.stop(_, _, sender, id, _) {
+    sender == console and request is :stop(sent) and sent.id() == id
+  }
+
   // No request is dropped: it's carried out, or else this fails.
   claim if succeeds {
     match request {
