@@ -4,8 +4,9 @@ A grid study server for control room trainees. A console sends it a network over
 the loss of any one line would do. A **sweep** tests many lines in the background, likely trouble
 first, and streams the overloads and isolated areas that it finds. A **what-if** tests one line, and
 overtakes every sweep. All consoles share one network, and a new **snapshot** of it supersedes every
-unfinished study. A study can carry a **plan**, to try a remedy without changing that network. Flows
-come from the linear (DC) model, where they divide according to reactance.
+unfinished study. A study can carry a **plan**, to try a remedy without changing that network, and a
+console can **stop** a sweep that has told it enough. Flows come from the linear (DC) model, where
+they divide according to reactance.
 
 ## Running it
 
@@ -59,12 +60,13 @@ a timeout or a shutdown cuts short isn't carried out.
 | `snapshot` | `slack`, `stations` and `lines`, as above | `loaded`, with the snapshot's number, `tolerance_mw` and the intact network's `result` |
 | `what_if` | `line`, the name of the one to lose, and optionally a `plan` | `answer`, with a `result` |
 | `sweep` | `lines`, a list of names. Leave it out to test every line. It may have a `plan` too | `started`. Then comes a `checked` for each line, and a `verdict` of `secure` or `insecure` |
+| `stop` | `study`, the number of one of this console's running sweeps | That sweep's `verdict`, with `"stopped":true` |
 
 | The server may also send | When |
 |-|-|
 | `superseded` | A new snapshot, `by_snapshot`, ended this `study`. It takes the place of an `answer` or a `verdict` |
 | `abandoned` | A fault in the server ended this `study`. It takes their place too |
-| `error` | A request was refused, and changed nothing. It has a `message`, and a `code`: `bad_request`, `bad_network`, `no_snapshot`, `unknown_line`, `empty_sweep`, `too_many_sweeps`, `bad_plan` or `plan_splits` |
+| `error` | A request was refused, and changed nothing. It has a `message`, and a `code`: `bad_request`, `bad_network`, `no_snapshot`, `unknown_line`, `empty_sweep`, `too_many_sweeps`, `bad_plan`, `plan_splits` or `unknown_study` |
 | `closing` | The connection is ending. The `reason` is `not_json`, `too_long`, `idle`, `full` or `shutdown` |
 
 | A `result` has | Meaning |
@@ -103,6 +105,16 @@ still lists the overloads that were there before, and fails for them.
 - In the room, it's a study like any other. What-ifs overtake a planned sweep even while it's
   getting ready.
 
+**Stopping.** `{"type":"stop","study":3}` ends that sweep, planned or not, without waiting for the
+rest of its work, and frees its place among the console's eight.
+
+- Results that were on their way come first. The verdict's `checked` and `failed` count the results
+  that were sent, and nothing follows it. A sweep that runs to its end has no `stopped` field.
+- **A stopped sweep is never `secure`,** since it has failures left to check. It's `insecure` if one
+  of its results or the intact network failed, and otherwise `incomplete`.
+- Any other number is an `unknown_study`. So a sweep that finishes just ahead of its `stop` gives
+  its ordinary verdict, and then that error.
+
 **Limits.** A network has up to 500 stations and 1,000 lines, and has to be connected. Names have 1
 to 64 bytes. Powers and limits are 0 to 1,000,000 MW, with up to six decimal places. Reactances are
 0.000001 to 1,000,000, in any one unit. A request is at most 1 MiB. There can be 100 consoles, each
@@ -130,6 +142,12 @@ Proved, for every input:
   already has eight.
 - **Secure** is a sweep's verdict only if each listed name has a passing result on the study's
   network, and the intact network passes too. It's insecure only if one of those failed.
+- **A stop** is accepted exactly when it's for a running sweep of that console. It removes that
+  sweep, leaves the snapshot, every other study and their turns as they were, and puts one verdict
+  behind what's waiting in that console's outbox. A refused stop changes nothing.
+- **A stopped sweep's verdict** is never secure, and is incomplete exactly when nothing has failed.
+  It counts the results that the sweep recorded, each of which went into the outbox, and says whether
+  the study's intact network passes. A sweep that runs to its end is neither stopped nor incomplete.
 - **A result passes** exactly when every station has a route to the slack station, and every flow
   that was worked out is within its line's limit.
 - **A result names** the lost line, exactly the stations with no such route, and exactly the lines
@@ -154,9 +172,10 @@ Checked on every call:
   that no result can be made without passing that check, but only tested that the solver passes it.
 - A study takes a result only for its own network, and for the line that it's waiting for. A
   planned sweep takes a step of preparation only for its own network and lines.
+- A sweep that's stopped before it's ready takes `intact_passed` only from its own intact network.
 
-If one of those checks failed, the study would be `abandoned`, or for a snapshot the connection would be
-dropped.
+If one of those checks failed, the study would be `abandoned`, or for a snapshot or a stop the
+connection would be dropped.
 
 Only tested:
 - That flows divide according to reactance, so that the overloads are the true ones. Small networks
@@ -168,9 +187,11 @@ Only tested:
   a what-if.
 - That a plan's messages match those that follow the loading of its network, down to each flow and
   the order of a sweep. They're compared on drawn networks and plans.
+- That a stop doesn't wait for the worker, or hold up a what-if, and that its verdict's counts match
+  the results that reach the console.
 - An isolated area's total generation and demand.
-- Reading requests, including a last one with no newline, and what an `error` says, such as the
-  stations in a `plan_splits`.
+- Reading requests, including a `stop`'s number and a last request with no newline, and what an
+  `error` says, such as the stations in a `plan_splits`.
 - That a request is read promptly while a sweep is streaming, even to a slow console. A what-if can
   only overtake once it has been read.
 - That messages get from the outbox to the console once and in order, and that nothing else is sent
