@@ -123,8 +123,12 @@ Each planned sweep has its own copy of the network, so a room full of them took 
 
 ## What's proved, checked and tested
 
-The proofs start at a request that has been read, and end with the messages in a console's outbox.
-They're about calls that return, so they don't rule out a panic.
+One **worker** does the studies, a **job** at a time, such as checking one failure. Each message then
+waits in its console's **outbox** to be sent. The proofs start at a request that has been read and
+handed on, and end at the outbox. They don't rule out a panic.
+
+**That the flows are the true ones is only tested.** The proofs about overloads, passing and `secure`
+go by the flows that the server worked out.
 
 Proved, for every input:
 - **The network** that's loaded is the one that was described, and no name in it is used twice.
@@ -142,12 +146,12 @@ Proved, for every input:
   already has eight.
 - **Secure** is a sweep's verdict only if each listed name has a passing result on the study's
   network, and the intact network passes too. It's insecure only if one of those failed.
-- **A stop** is accepted exactly when it's for a running sweep of that console. It removes that
-  sweep, leaves the snapshot, every other study and their turns as they were, and puts one verdict
-  behind what's waiting in that console's outbox. A refused stop changes nothing.
-- **A stopped sweep's verdict** is never secure, and is incomplete exactly when nothing has failed.
-  It counts the results that the sweep recorded, each of which went into the outbox, and says whether
-  the study's intact network passes. A sweep that runs to its end is neither stopped nor incomplete.
+- **A stop** is accepted exactly when it's for a running sweep of that console. It ends that
+  sweep, and puts one verdict last in that console's outbox. It changes nothing else, and a refused
+  stop changes nothing.
+- **A stopped sweep's verdict** counts its results so far, and says whether its intact network
+  passes. It's `insecure` if any of those failed, and otherwise `incomplete`, so it's never `secure`.
+  A sweep that runs to its end is neither `stopped` nor `incomplete`.
 - **A result passes** exactly when every station has a route to the slack station, and every flow
   that was worked out is within its line's limit.
 - **A result names** the lost line, exactly the stations with no such route, and exactly the lines
@@ -155,14 +159,14 @@ Proved, for every input:
 - **`loaded` and `answer` show every line's flow,** and those are the numbers that passed the
   balance check below, whose tolerance is the one that `loaded` states. An open line is shown in its
   place, at 0.
-- **The worker hands in the result of each job that it takes,** to that job's study, or else
-  abandons the study.
-- **Each result that the worker hands in, and any verdict,** goes into the outbox of the console
-  that asked and no other. A message's JSON line reads back as that whole message.
+- **No result is lost.** The worker gives each job's result to its study, or else abandons the study.
+  If the study is still running, that result and any verdict go into the outbox of the console that
+  asked, and no other. Writing a message as JSON leaves nothing out.
 - **Loading a snapshot, and starting or abandoning a study,** lose no waiting message, and add no
   result or verdict. A console's joining, reading and leaving touch no other's outbox or studies.
 - **Loading a snapshot** leaves no older study running, and puts a `superseded` in the outbox for
-  each. A result for a study that has ended is dropped.
+  each.
+- **A late result is dropped** if its study has been stopped or superseded, or has otherwise ended.
 - **The next job** is the oldest what-if, while any is waiting. There's always a job for the worker
   while a console with an empty outbox has a study left.
 - **A sweep checks every split** before any failure that leaves the network whole.
@@ -192,6 +196,8 @@ Only tested:
 - An isolated area's total generation and demand.
 - Reading requests, including a `stop`'s number and a last request with no newline, and what an
   `error` says, such as the stations in a `plan_splits`.
+- That each request that has been read is handed on, and that the change it makes is kept. So where
+  a rule above says that a request is accepted, it's only tested that nothing refuses it earlier.
 - That a request is read promptly while a sweep is streaming, even to a slow console. A what-if can
   only overtake once it has been read.
 - That messages get from the outbox to the console once and in order, and that nothing else is sent
