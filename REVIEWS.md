@@ -32,3 +32,45 @@ For the owner to decide. Each was seen, and breaks no stated rule:
 
 Already settled by the owner: four consoles asking what-ifs without a pause kept a sweep from
 checking anything in 10 s.
+
+## 2027-01-08, a second look (34a4ac4)
+
+**One bug: a console that reads slowly, but never stops reading, is dropped and loses its results.**
+- **Input.** Load the ticket's ring of 500 stations, as a one-line request in `ring.json`. Start eight
+  sweeps, and read ten messages a second, which is about 1.8 KB:
+
+  ```bash
+  exec 3<>/dev/tcp/127.0.0.1/7400
+  cat ring.json >&3
+  for i in {1..8}; do echo '{"type":"sweep"}' >&3; done
+  while read -r line <&3; do echo "$line"; sleep 0.1; done
+  ```
+- **The right answer** is 8,000 results and eight verdicts. NOTES.md says that a console that falls
+  behind "has its sweeps paused, and loses no results", and is dropped if it "reads nothing for a
+  minute". This one reads something every tenth of a second.
+- **What it did.** In five runs of five, the connection was reset. The console had 1,300 to 2,000
+  messages, over 137 to 199 s, and no verdict or `closing`. The server logged nothing.
+- **How far it goes.** At 20 messages a second, two runs of six were dropped. One run each at 50 and
+  at 100 finished. A console that had closed its sending side was dropped too. So was a single
+  sweep, with the ring's limits at 80, when it was read at one result every 15 s. A single sweep of
+  the ring as it stands was never dropped.
+
+Also tried on the built server, with no bug found:
+- **Long use.** Over 1,200 rounds on one connection, each of a largest snapshot, eight planned sweeps,
+  a what-if and four stops, stayed near 25 MB. 24,000 connections, closed or reset in mid-study or
+  mid-request, left no seat, file or work behind. 14,000 what-ifs sent at once came back in order.
+- **Shapes.** 56 wheels, ladders, lattices, chains, cliques, double hubs and bundles of 1,000 parallel
+  lines, half with reactances from both extremes. Flows were within 2 watts of an 80-digit solution.
+- **Figures.** 32 spellings of a demand and a reactance, such as huge exponents and 900,000 digits.
+  No demand was rounded or wrapped. One in quotes is accepted, though a reactance in quotes isn't.
+- **Endings.** SIGTERM and SIGINT, with 84 consoles in seven states, gave each its `closing`. A late
+  reader had every reply ahead of a `not_json` or a `too_long`. In a full room, no console lost its
+  seat while its first snapshot was loading.
+
+For the owner to decide:
+1. **Consoles that have gone can keep the room full for minutes.** One that closes normally while its
+   planned sweep is getting ready keeps its seat and its turns until there's a result to send it.
+   After 99 did that with eight sweeps each, on a mesh of 1,000 lines, a newcomer was told `full`
+   for 56 s. With one sweep each and reactances from both extremes, it was still told so after five
+   minutes, on a busy machine. NOTES.md says that a console that disconnects loses its studies, but
+   not when, and such a close looks the same as closing only the sending side.
