@@ -1,41 +1,9 @@
 // Tries the built server, for what a simulation can't show: real sockets, the largest network, and
 // studies that take real time. It's given the program's path in PROGRAM and a free port in PORT.
-import exec
 import json
 import net
-import settings
-import streams
-import unix
+import ./harness { Client, sweep_all, with_server }
 import ./mesh { Mesh }
-
-const sweep_all = `{"type":"sweep"}`
-
-type Client { socket: net.Conn, lines: streams.LineReader, results: List<Text> = [] }
-
-fn Client.new(port: net.Port) -> Client {
-  Client {
-    socket: net.connect("127.0.0.1", port),
-    lines: streams.LineReader.new_fail_fast(1 << 20),
-  }
-}
-
-fn Client.send(self, request: Str) { @socket.add("{request}\n") }
-
-// Returns the next message that isn't one of a sweep's results, which has to be of this type.
-fn Client.receive(edit self, kind: Str) -> Text {
-  while @socket.next_line(edit @lines) {
-    line = @lines.line().utf8_lossy()
-    if line.starts_with(`{"type":"checked"`) {
-      @results.push(line)
-      continue
-    }
-
-    if json.parse(line).at("type").text() == kind { return line }
-    panic("wanted {kind}, but got {line.first_bytes(200)}")
-  }
-
-  panic("wanted {kind}, but the server closed the connection")
-}
 
 fn long_name(number: Int) -> Text { number.zero_pad(64) }
 
@@ -200,26 +168,26 @@ fn try_what_ifs_beside_plans(port: net.Port, time_to_load: Duration) {
     for _ in 0..8 { _ = planner.receive("started") }
   }
 
-  asker.ask_promptly(time_to_load / 4)
+  ask_promptly(edit asker, time_to_load / 4)
   asker.send(largest_snapshot())
   for edit planner in planners {
     for _ in 0..8 { _ = planner.receive("superseded") }
   }
 }
 
-fn Client.ask_promptly(edit self, limit: Duration) {
+fn ask_promptly(edit client: Client, limit: Duration) {
   for line in 0..20 {
     start = Clock.monotonic()
-    @send(what_if(line))
-    _ = @receive("answer")
+    client.send(what_if(line))
+    _ = client.receive("answer")
     if Clock.monotonic() - start > limit { panic("a what-if was held up") }
   }
 }
 
 // Returns the request that would stop the new sweep.
-fn Client.start_sweep(edit self, request: Str) -> Text {
-  @send(request)
-  study = json.parse(@receive("started")).at("study").int()
+fn start_sweep(edit client: Client, request: Str) -> Text {
+  client.send(request)
+  study = json.parse(client.receive("started")).at("study").int()
   json.object().put("type", "stop").put("study", study).finish()
 }
 
@@ -227,11 +195,13 @@ fn Client.start_sweep(edit self, request: Str) -> Text {
 fn try_what_ifs_beside_stops(port: net.Port, time_to_load: Duration) {
   var planners = List.filled_by(50, _ => Client(port)), asker = Client(port), stops = List<Text>()
   for edit planner in planners {
-    stops.push(List.filled_by(8, _ => planner.start_sweep(`{"type":"sweep","plan":{}}`)).join("\n"))
+    stops.push(
+      List.filled_by(8, _ => start_sweep(edit planner, `{"type":"sweep","plan":{}}`)).join("\n")
+    )
   }
 
   for at, planner in planners { planner.send(stops[at]) }
-  asker.ask_promptly(time_to_load / 4)
+  ask_promptly(edit asker, time_to_load / 4)
   wanted = `"verdict":"incomplete","checked":0,"failed":0,"intact_passed":true,"stopped":true}`
   for edit planner in planners {
     for _ in 0..8 {
@@ -245,7 +215,7 @@ fn try_what_ifs_beside_stops(port: net.Port, time_to_load: Duration) {
 // size.
 fn try_stop(port: net.Port) {
   var client = Client(port)
-  stop = client.start_sweep(sweep_all)
+  stop = start_sweep(edit client, sweep_all)
   if not client.socket.next_line(edit client.lines) { panic("the sweep gave no result") }
   client.send(stop.pad_end(1 << 20))
   verdict = client.receive("verdict")
@@ -274,25 +244,14 @@ fn try_long_request(port: net.Port) {
 }
 
 fn main() {
-  program = Env.get("PROGRAM") else panic("PROGRAM isn't set")
-  port = settings.port("PORT") else panic("PORT isn't set")
-  command = exec.any_program(program, ["--listen", "127.0.0.1:{port}"])
-  :started(server) = exec.start(command, exec.Start { output: :pipe, error: :inherit })
-    else panic("the server didn't start")
-  if Exec.stream(server, :output)?.next() is none { panic("the server didn't start") }
-
-  try_full_room(port)
-  try_whole_sweep(port)
-  try_stop(port)
-  try_replies_in_order(port)
-  try_last_request(port)
-  try_known_flows(port)
-  try_slowest_snapshot(port)
-  try_long_request(port)
-
-  // On Windows, :term is a kill.
-  stopped = exec.stop(server, :term, 10s)
-  if stopped is not :exited(0) and Process.system() is not :windows {
-    panic("the server didn't stop cleanly")
-  }
+  with_server(port => {
+    try_full_room(port)
+    try_whole_sweep(port)
+    try_stop(port)
+    try_replies_in_order(port)
+    try_last_request(port)
+    try_known_flows(port)
+    try_slowest_snapshot(port)
+    try_long_request(port)
+  })
 }
