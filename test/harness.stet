@@ -52,3 +52,9 @@ pub fn Client.receive(edit self, kind: Str) -> Text {
 
   panic("wanted {kind}, but the server closed the connection")
 }
+
+// Like `receive`, for a message that has to have this text in it.
+pub fn Client.receive_with(edit self, kind: Str, text: Str) {
+  message = @receive(kind)
+  if not message.contains(text) { panic("wanted {text}, but got {message.first_bytes(200)}") }
+}
