@@ -24,13 +24,19 @@ pub shared port Shared = SharedState<State>
 
 pub type Outbox = List<Frozen<Message>>
 
+// A snapshot's place in the order that their requests were read. They may be ready in another
+// order.
+pub type Arrival = distinct Int
+
 // Each change copies `studies`. That's cheap beside a job, since a console has at most nine and
 // their networks are frozen.
 pub type State {
   snapshot: Snapshot? = none,
   snapshot_number: Int = 0,
+  snapshot_arrival: Arrival = Arrival(0),
   studies: List<Study> = [],  // the unfinished ones, in the order of their turns
   outboxes: Table<ConsoleId, Outbox> = Table(),
+  last_arrival: Int = 0,
   last_console: Int = 0,
   last_study: Int = 0,
 }
@@ -64,7 +70,14 @@ pub type State {
       or (@snapshot_number == old @snapshot_number and identical(@snapshot, old @snapshot))
   }
 
-  // A console's number is never given out again.
+  // The room's network is only ever replaced by one that was read after it.
+  claim every method {
+    @snapshot_arrival > old @snapshot_arrival
+      or (@snapshot_arrival == old @snapshot_arrival and identical(@snapshot, old @snapshot))
+  }
+
+  // An arrival or a console's number is never given out again.
+  claim every method { @last_arrival >= old @last_arrival }
   claim every method { @last_console >= old @last_console }
 
 fn State.visit_tables(edit self, edit visitor: Visitor) { @outboxes.visit(edit visitor) }
@@ -131,10 +144,26 @@ pub fn State.take_messages(edit self, edit tx: Tx, console: ConsoleId) -> Outbox
 
 // ---- Requests
 
+pub fn State.note_arrival(edit self) -> Arrival {
+  claim old @last_arrival < Int(result) <= @last_arrival
+
+  // Until it's loaded, a snapshot has no effect on any other.
+  claim identical(self, State { ..old self, last_arrival: @last_arrival })
+
+  @last_arrival += 1
+  Arrival(@last_arrival)
+}
+
 // Replaces the network, and ends every unfinished study.
-pub fn State.load(edit self, edit tx: Tx, console: ConsoleId, snapshot: Snapshot) {
+pub fn State.load(
+  edit self,
+  edit tx: Tx,
+  console: ConsoleId,
+  snapshot: Snapshot,
+  arrival: Arrival,
+) {
   claim @snapshot_number == old @snapshot_number + 1 and @studies.is_empty()
-  claim identical(@snapshot, some(snapshot))
+  claim identical(@snapshot, some(snapshot)) and @snapshot_arrival == arrival
   claim every study in old @studies { @is_told_superseded(study) }
   claim @outbox(console).last() is some(:loaded(loaded))
     and loaded.snapshot == @snapshot_number
@@ -150,6 +179,7 @@ pub fn State.load(edit self, edit tx: Tx, console: ConsoleId, snapshot: Snapshot
   unfinished = replace(edit @studies, [])
   @snapshot = snapshot
   @snapshot_number += 1
+  @snapshot_arrival = arrival
   for study in unfinished {
     notice = Superseded {
       study: study.id,

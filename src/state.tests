@@ -18,7 +18,8 @@ fn open_room() -> (Room, ConsoleId, ConsoleId) {
 
 fn Room.load(edit self, network: grid.Description = triangle()) {
   instructor = @state.join()
-  @state.load(edit @tx, instructor, snapshot.prepare(network))
+  arrival = @state.note_arrival()
+  @state.load(edit @tx, instructor, snapshot.prepare(network), arrival)
   @state.leave(instructor)
 }
 

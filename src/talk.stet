@@ -112,7 +112,7 @@ fn unterminated_line(edit connection: listener.Connection) -> List<u8> {
 
 fn handle_request(console: ConsoleId, request: Request) {
   // The state gets the whole request, just as it was read.
-  claim before State.load(_, _, sender, loaded) {
+  claim before State.load(_, _, sender, loaded, _) {
     sender == console and request is :snapshot(sent) and loaded.intact.grid.matches(sent)
   }
 
@@ -128,6 +128,12 @@ fn handle_request(console: ConsoleId, request: Request) {
     sender == console and request is :stop(sent) and sent.id() == id
   }
 
+  // A snapshot takes its place in the order before any time is spent on it.
+  claim before snapshot.prepare(_) { State.note_arrival returned _ }
+  claim before State.load(_, _, _, _, arrival) {
+    any State.note_arrival(_) returned noted { noted == arrival }
+  }
+
   // No request is dropped: it's carried out, or else this fails.
   claim if succeeds {
     match request {
@@ -140,12 +146,13 @@ fn handle_request(console: ConsoleId, request: Request) {
 
   match request {
     :snapshot(description) => {
+      arrival = shared_state.change(Shared, (state, _) => state.note_arrival())
       computed = cores.compute(() => snapshot.prepare(description)) catch flaw {
         fail protocol.bad_network(flaw)
       }
 
       prepared = computed else fail listener.EndReason.draining  // A shutdown canceled it.
-      shared_state.change(Shared, (state, tx) => state.load(edit tx, console, prepared))
+      shared_state.change(Shared, (state, tx) => state.load(edit tx, console, prepared, arrival))
     }
     :what_if(asked) =>
       shared_state.change(Shared, (state, tx) => state.ask(edit tx, console, asked))
