@@ -1,9 +1,9 @@
 # Notes
 
 ## Open questions
-- What's the verdict of a sweep that's stopped before anything has failed? Summing up its results so
-  far would give `secure`, which rule 1 forbids, and `insecure` would report trouble that nobody has
-  found. For now it's a third value, `incomplete`, which only a stopped sweep can have.
+- When has the server "finished reading" a snapshot that has to wait its turn on its own connection?
+  For now it's when the request is taken up: after that console's earlier requests, and once it reads
+  again if it has fallen behind. So such a snapshot replaces one that another console sent meanwhile.
 
 ## Rules that must always hold
 1. I'm told "secure" only after every failure that I listed has been checked and has passed.
@@ -29,6 +29,7 @@
     that I was sent.
 16. My `stop` ends my one sweep and nothing else. Every other study, mine or anyone's, has the
     results that it would have had.
+17. The room's network is never replaced by a snapshot that was read before it.
 
 ## Other rules
 - Consoles share one network, so a snapshot from any of them replaces it for all.
@@ -44,6 +45,7 @@
 - A sweep checks a repeated line once, and goes on to its end after a failure has failed.
 - A snapshot can take as long to load as to sweep, where reactances differ by many powers of ten, or
   where rounding leaves it in doubt whether its losses add an overload.
+- A snapshot with a flaw is a `bad_network`, even if it's stale too.
 - Sweeps take turns, one failure at a time. A planned sweep is `started` at once, and spends its
   first turns on putting its failures in order. At worst, that takes as long as checking them.
 - A planned sweep can be stopped before it's ready. Its `intact_passed` is still the planned

@@ -66,7 +66,7 @@ a timeout or a shutdown cuts short isn't carried out.
 |-|-|
 | `superseded` | A new snapshot, `by_snapshot`, ended this `study`. It takes the place of an `answer` or a `verdict` |
 | `abandoned` | A fault in the server ended this `study`. It takes their place too |
-| `error` | A request was refused, and changed nothing. It has a `message`, and a `code`: `bad_request`, `bad_network`, `no_snapshot`, `unknown_line`, `empty_sweep`, `too_many_sweeps`, `bad_plan`, `plan_splits` or `unknown_study` |
+| `error` | A request was refused, and changed nothing. It has a `message`, and a `code`: `bad_request`, `bad_network`, `stale_snapshot`, `no_snapshot`, `unknown_line`, `empty_sweep`, `too_many_sweeps`, `bad_plan`, `plan_splits` or `unknown_study` |
 | `closing` | The connection is ending. The `reason` is `not_json`, `too_long`, `idle`, `full` or `shutdown` |
 
 | A `result` has | Meaning |
@@ -84,6 +84,12 @@ to a line is the size of its flow after the loss, minus the larger of its limit 
 intact flow, and may be negative. Losses whose figures are equal, or differ only by rounding, may
 come in either order, but one that adds even a watt comes before one that adds nothing. A result
 still lists the overloads that were there before, and fails for them.
+
+**Snapshots that overlap.** Of two snapshots, the newer is the one whose request the server finished
+reading later. It reads each console's requests one at a time. A newer snapshot doesn't wait for an
+older one that's slow to load. If the older is ready first, both load. If the newer has already been
+loaded, the older is a `stale_snapshot`, so it takes no number and supersedes no study. A snapshot
+that's refused makes no other stale.
 
 **Plans.** A `plan` holds for its one study, which is of the current snapshot with the plan applied:
 
@@ -133,6 +139,9 @@ go by the flows that the server worked out.
 Proved, for every input:
 - **The network** that's loaded is the one that was described, and no name in it is used twice.
   It's refused as split only if it is. A study with no plan is of that network.
+- **The network is only replaced by a newer one.** Each snapshot takes its place in the order before
+  any work is done on it. Once it's ready, it's loaded exactly when it's newer than the room's, and
+  otherwise changes nothing.
 - **A planned study** is of the snapshot whose number it carries, with the plan's figures and without
   its open lines. Below, that's the study's network. Its `answer`, `started`, `checked` and
   `verdict` are marked as planned, and no other study's are.

@@ -75,10 +75,24 @@ test "a network that's already split is refused" with scenarios {
   })
 }
 
-test "consoles that load at once each get a different snapshot number" with scenarios {
+test "consoles that load at once each get a different snapshot number, or are stale"
+    with scenarios {
   with_server(() => {
-    numbers = simulate(only: [], () => tasks.map_index(3, i => load("console-{i}", triangle())))
-    expect numbers.sorted() == [1, 2, 3]
+    replies = simulate(only: [], () => tasks.map_index(3, i => {
+      send("console-{i}", snapshot(triangle(grid.Mw(100 + i))))
+    }))
+
+    stale = refusal("stale_snapshot", "a newer snapshot has already been loaded")
+    var loads = List<protocol.Loaded>()
+    for reply in replies.filter(each => each != stale) {
+      [:loaded(loaded)] = messages(reply) else panic("it wasn't loaded")
+      loads.push(loaded)
+    }
+
+    expect loads.map(each => each.snapshot).sorted() == List.filled_by(loads.size, i => i + 1)
+    newest = loads.max_by(each => each.snapshot) else panic("even the newest was stale")
+    answer = answer_to(planned_what_if(none, Plan {}))
+    expect answer.snapshot == newest.snapshot and answer.result == newest.result
   })
 }
 

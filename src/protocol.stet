@@ -77,6 +77,7 @@ pub data Refusal { code: Code, message: Text, stations: List<Text>? = none }
 pub type Code =
   | bad_request
   | bad_network
+  | stale_snapshot
   | no_snapshot
   | unknown_line
   | empty_sweep

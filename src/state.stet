@@ -155,25 +155,35 @@ pub fn State.note_arrival(edit self) -> Arrival {
 }
 
 // Replaces the network, and ends every unfinished study.
-pub fn State.load(
-  edit self,
-  edit tx: Tx,
-  console: ConsoleId,
-  snapshot: Snapshot,
-  arrival: Arrival,
-) {
-  claim @snapshot_number == old @snapshot_number + 1 and @studies.is_empty()
-  claim identical(@snapshot, some(snapshot)) and @snapshot_arrival == arrival
-  claim every study in old @studies { @is_told_superseded(study) }
-  claim @outbox(console).last() is some(:loaded(loaded))
-    and loaded.snapshot == @snapshot_number
-    and loaded.tolerance_mw == 0.001
-    and loaded.result.tells_of(snapshot.intact)
-    and loaded.result.shows_every_flow(snapshot.intact)
+pub fn State.load(edit self, edit tx: Tx, console: ConsoleId, snapshot: Snapshot, arrival: Arrival)
+    fails Refusal {
+  claim succeeds == (arrival > old @snapshot_arrival)
+  claim if fails { identical(self, old self) }
+  claim if succeeds {
+    @snapshot_number == old @snapshot_number + 1
+      and identical(@snapshot, some(snapshot))
+      and @snapshot_arrival == arrival
+  }
+
+  claim if succeeds {
+    @studies.is_empty() and every study in old @studies { @is_told_superseded(study) }
+  }
+
+  claim if succeeds {
+    @outbox(console).last() is some(:loaded(loaded))
+      and loaded.snapshot == @snapshot_number
+      and loaded.tolerance_mw == 0.001
+      and loaded.result.tells_of(snapshot.intact)
+      and loaded.result.shows_every_flow(snapshot.intact)
+  }
 
   // Nothing that was waiting is lost, and no result or verdict is added.
   claim every reader: ConsoleId {
     adds_only_notices(@outbox(reader), (old self).outbox(reader))
+  }
+
+  if arrival <= @snapshot_arrival {
+    fail Refusal { code: :stale_snapshot, message: "a newer snapshot has already been loaded" }
   }
 
   unfinished = replace(edit @studies, [])

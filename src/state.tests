@@ -70,6 +70,45 @@ test "a snapshot supersedes a what-if that's being checked, and one that's waiti
   expect room.state.next_job() is none
 }
 
+type Loading = arrive | load(which: u8) | refuse(which: u8)
+
+test "in whatever order snapshots are ready, the room keeps the newest, and its sweep" (
+  steps: List<Loading>,
+) {
+  var (room, ann, bo) = open_room()
+  room.sweep(bo)
+
+  // A snapshot is known by its number of stations, which grows with each one that's read.
+  var waiting = List<(Size, Arrival)>(), last_read = 3, newest_loaded = 3, loads = 1
+  for step in steps {
+    match step {
+      :arrive => {
+        last_read += 1
+        waiting.push((last_read, room.state.note_arrival()))
+      }
+      :refuse(which) => if not waiting.is_empty() { _ = waiting.remove(Int(which) % waiting.size) }
+      :load(which) => if not waiting.is_empty() {
+        (stations, arrival) = waiting.remove(Int(which) % waiting.size)
+        ready = snapshot.prepare(samples.chain(stations, 100))
+        if stations < newest_loaded {
+          expect room.state.load(edit room.tx, ann, ready, arrival) fails Refusal {
+            code: :stale_snapshot,
+            ..,
+          }
+        } else {
+          room.state.load(edit room.tx, ann, ready, arrival)
+          room.sweep(bo)
+          newest_loaded = stations
+          loads += 1
+        }
+      }
+    }
+
+    expect room.state.current_snapshot().intact.grid.stations.size == newest_loaded
+    expect room.state.snapshot_number == loads and room.state.has_studies(bo)
+  }
+}
+
 test "a console's studies leave with it" {
   var (room, ann, bo) = open_room()
   room.ask(ann)
