@@ -449,6 +449,22 @@ test "a what-if with a plan needs no line, and shows an open one in its place at
   })
 }
 
+test "a null line is refused, but a null plan or list of lines counts as left out" with scenarios {
+  with_server(() => {
+    _ = load("a", samples.pair())
+    for bad in [`{"type":"what_if","line":null,"plan":{}}`, `{"type":"what_if","line":null}`] {
+      expect messages(send("a", bad)) is [:error(error)] and error.code is :bad_request
+    }
+
+    intact = answer_to(`{"type":"what_if","plan":{}}`)
+    expect intact.result.passed and intact.result.lost is none and flows(intact) == [45, 45]
+    loss = answer_to(`{"type":"what_if","line":"east","plan":null}`)
+    expect not loss.result.passed and loss.planned is none and flows(loss) == [0, 90]
+    expect messages(send("a", `{"type":"sweep","lines":null}`)) is [:started(started), ..]
+      and started.listed == 2
+  })
+}
+
 test "an isolated area's totals are the planned ones" with scenarios {
   with_server(() => {
     _ = load("a", weak_ring())

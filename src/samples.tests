@@ -85,6 +85,15 @@ pub fn spokes(demands: [(Str, Power)], limits: [(Str, Power)]) -> Description {
   }
 }
 
+// Losing either line overloads the other.
+pub fn pair() -> Description {
+  Description {
+    slack: "dam",
+    stations: [Station { name: "dam" }, Station { name: "town", demand_mw: 90 }],
+    lines: ["east", "west"].map(name => LineDescription { ..line("dam-town", 0.1, 50), name }),
+  }
+}
+
 // The city's line is 200 MW over its limit before anything is lost.
 pub fn overloaded_city() -> Description {
   spokes(
