@@ -465,6 +465,57 @@ test "a null line is refused, but a null plan or list of lines counts as left ou
   })
 }
 
+// Each way to put null in place of this value or of any one inside it, with the path to the null.
+fn with_one_null(tree: json.Tree) -> List<(Text, json.Tree)> {
+  var ways: List<(Text, json.Tree)> = [("", :null)]
+  if tree is :list(items) {
+    for at, item in items {
+      for (path, part) in with_one_null(item) {
+        var changed = copy items
+        changed[at] = part
+        ways.push(("/{at}{path}", :list(changed)))
+      }
+    }
+  } else if tree is :object(_) {
+    for member in tree.root().entries() {
+      for (path, part) in with_one_null(member.value.tree()) {
+        var changed = copy tree
+        _ = changed.put(member.name, part)
+        ways.push(("/{member.name}{path}", changed))
+      }
+    }
+  }
+
+  ways
+}
+
+test "a null anywhere in any request is refused, except for a whole plan or a sweep's lines"
+    with scenarios {
+  plan = Plan {
+    stations: [Figures { name: "town", generation_mw: 1, demand_mw: 2 }],
+    open: ["west"],
+  }
+
+  request = json.parse(
+    each(
+      snapshot(samples.pair()),
+      what_if("east"),
+      planned_what_if("east", plan),
+      planned_sweep(["east"], plan),
+      stop(1),
+    )
+  )
+  kind = request.at("type").text()
+  with_server(() => {
+    _ = load("a", samples.pair())
+    for (path, changed) in with_one_null(request.tree()) {
+      is_refused =
+        messages(send("a", changed.json())) is [:error(error)] and error.code is :bad_request
+      expect is_refused != ["what_if/plan", "sweep/plan", "sweep/lines"].has("{kind}{path}")
+    }
+  })
+}
+
 test "an isolated area's totals are the planned ones" with scenarios {
   with_server(() => {
     _ = load("a", weak_ring())
