@@ -52,8 +52,6 @@
   network's, so that network is solved first. If the sweep ends meanwhile, it's an `unknown_study`.
 - A `stop` goes by its `study`'s value, so 3.0 is study 3. A whole number that's negative or huge is
   an `unknown_study`, and one in quotes is a `bad_request`.
-- A `plan`, a `line` or a `lines` that's null counts as left out. Nothing inside a plan may be null,
-  so a figure that a console failed to work out isn't taken for the snapshot's.
 - Even a snapshot that's the same as the last supersedes unfinished studies. Results from before it
   are still delivered, ahead of the `superseded`, and carry their own snapshot's number.
 - A console's next request is read only once its what-if has been answered or superseded.

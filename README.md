@@ -55,6 +55,9 @@ order, and a sweep's messages may come between replies. When a console closes it
 whatever it sent after its last newline is treated just as if a newline had followed. A request that
 a timeout or a shutdown cuts short isn't carried out.
 
+A `plan`, or a sweep's `lines`, counts as left out if it's null. Any other null is a `bad_request`, so
+a line or a figure that a console failed to fill in isn't passed over.
+
 | Request | Its fields | Reply |
 |-|-|-|
 | `snapshot` | `slack`, `stations` and `lines`, as above | `loaded`, with the snapshot's number, `tolerance_mw` and the intact network's `result` |

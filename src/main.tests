@@ -397,7 +397,7 @@ test "a shutdown doesn't wait for an idle console" with scenarios {
 // ---- Plans
 
 fn planned_what_if(line: Name?, plan: Plan) -> Text {
-  json.encode(Request.what_if(WhatIf { line, plan }))
+  json.encode(Request.what_if(WhatIf { line: line.map(name => some(name)), plan }))
 }
 
 fn planned_sweep(lines: List<Name>?, plan: Plan) -> Text {

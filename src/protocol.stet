@@ -9,12 +9,15 @@ import ./sweep { Verdict }
 pub type Request = snapshot(Description) | what_if(WhatIf) | sweep(SweepRequest) | stop(StopRequest)
 pub Request is Json { tag = :member("type") }
 
-// With no line, it's of the planned network with nothing lost.
-pub data WhatIf { line: Name? = none, plan: Plan? = none }
-  where line is not none or plan is not none, "\"line\": is needed"
+// With no line, it's of the planned network with nothing lost. A null line is read as some(none).
+pub data WhatIf { line: Name?? = none, plan: Plan? = none }
+  where line is not some(none), "\"line\": is null",
+    line is not none or plan is not none, "\"line\": is needed"
+
+pub fn WhatIf.lost(self) -> Name? { try @line }
 
 pub fn WhatIf.losses(self) -> List<Name> {
-  if @line is some(name) { [name] } else { [] }
+  if @lost() is some(name) { [name] } else { [] }
 }
 
 // With no list, it covers every line that isn't open.

@@ -231,13 +231,13 @@ pub fn State.ask(edit self, edit tx: Tx, console: ConsoleId, asked: WhatIf) fail
     @added_study(old self, console) is some(study)
       and study.has_plan(asked.plan)
       and study.work is :what_if(grid, line)
-      and line.map(at => grid.lines[at].name) == asked.line
+      and line.map(at => some(grid.lines[at].name)) == asked.line
       and @has_posted(old self, console, [])
   }
 
   base = @current_snapshot().intact.grid
   grid = network_to_study(base, asked.plan, asked.losses())
-  line = asked.line.map(name => find_line(grid, name))
+  line = asked.lost().map(name => find_line(grid, name))
   _ = @add_study(edit tx, console, asked.plan.map(_ => base), :what_if(grid, line))
 }
 
