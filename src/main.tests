@@ -1291,6 +1291,34 @@ test "a request in the body of a web page's post is neither carried out nor answ
   })
 }
 
+// ---- Consoles that fall behind
+
+test "a console that stops its sweep may take an hour to read the verdict, and no longer"
+    with scenarios {
+  with_server(() => {
+    var network = samples.twin_ring()
+    network.stations[250].demand_mw = 440
+    _ = load("a", network)
+    var console = Reader()
+    console.send(sweep_all)
+    wait(1s)
+    console.send(stop(1))
+    pause = each(75s, 59m, 61m)
+    wait(pause)
+    if pause > 1h {
+      expect console.rest() fails _
+      return
+    }
+
+    expect console.next() is some(:started(_))
+    heard = console.until_notice()
+    sent = sweep_results(heard).size
+    expect heard.last() is some(:verdict(end))
+      and end.verdict is :insecure
+      and (end.checked, end.failed, end.intact_passed, end.stopped) == (sent, sent, false, true)
+  })
+}
+
 // ---- Studies that take time
 
 // The real listener, with a worker that takes ten minutes over each job.
