@@ -19,6 +19,22 @@ fn with_server(scenario: fn()) {
   scenarios.run(main, settings: ["--listen", "127.0.0.1:8090"], scenario)
 }
 
+// What main does, for a scene that needs other options or a slow worker.
+fn serve_room(options: listener.Options, is_slow: Bool) -> u8 {
+  with Shared = state.new() {
+    has_listened = listener.serve(
+      "127.0.0.1",
+      8090,
+      options,
+      _ => {},
+      connection => talk.handle_connection(edit connection),
+      talk.send_goodbye,
+      background: () => if is_slow { work_slowly() } else { worker.run() },
+    )
+    if has_listened { 0 } else { 1 }
+  }
+}
+
 // Sends text on the named connection, which stays open, and returns what arrives within a second.
 fn exchange(console: Str, text: Str) -> Text { write_bytes(console, text, 1s).bytes().utf8_lossy() }
 
@@ -1319,23 +1335,90 @@ test "a console that stops its sweep may take an hour to read the verdict, and n
   })
 }
 
+// In a room with one seat, a newcomer can tell whether the server has let a console go.
+const one_seat: listener.Options = listener.Options { ..talk.options, max_connections: 1 }
+
+fn one_seat_main() -> u8 { serve_room(one_seat, is_slow: false) }
+
+fn has_free_seat() -> Bool {
+  reply = send("newcomer", stop(0))
+  scenarios.close("newcomer")
+  reply == unknown_study
+}
+
+// Each result is about 6 KB.
+fn start_unread_sweep(lines: Size, is_half_closed: Bool) -> Reader {
+  network = congested_ring()
+  var console = Reader()
+  _ = console.results_before_reply(snapshot(network))
+  console.send(sweep_of(network.lines[..lines].map(line => line.name)))
+  if is_half_closed { Net.shutdown(console.socket) }
+  wait(1s)
+  console
+}
+
+// Of what a scene's console hasn't read, its own system holds this much, and the server's the rest.
+const receive_buffer_size = 32 << 10
+
+type Few = Int where 1 <= it <= 20
+type Minutes = Int where 0 <= it <= 59
+type Reads = List<(Minutes, Few)> where 1 <= it.size <= 4
+
+test "a console that reads something every hour is kept until it has been handed everything" (
+  lines: Few,
+  reads: Reads,
+  is_half_closed: Bool,
+) with scenarios {
+  set_time_limit(120s)
+  scenarios.run(one_seat_main, () => {
+    console = start_unread_sweep(lines, is_half_closed)
+    var received = List<u8>(), size_when_let_go: Size? = none
+    for (minutes, kilobytes) in reads {
+      wait(1m * minutes, jumps: 4)
+      if size_when_let_go is none and has_free_seat() { size_when_let_go = received.size }
+      _ = Net.read_some(console.socket, edit received, kilobytes << 10)
+    }
+
+    Net.shutdown(console.socket)
+    while console.socket.next() is some(more) { received.extend(more) }
+    story = received.utf8_lossy().trim().trim_suffix(`{"type":"closing","reason":"idle"}`)
+    heard = messages(story)
+    expect heard is [:started(_), .., :verdict(_)] and sweep_results(heard).size == lines
+
+    // A real system gives up on what a closed socket has yet to deliver, though a scene's doesn't.
+    expect story.size - (size_when_let_go else story.size) <= receive_buffer_size
+  })
+}
+
+test "however little it's behind, a console that reads nothing is dropped after an hour"
+    with scenarios {
+  scenarios.run(one_seat_main, () => {
+    var console = start_unread_sweep(each(8, 100), each(true, false))
+    wait(59m)
+    expect not has_free_seat()
+    wait(2m)
+    expect has_free_seat()
+    expect console.rest() fails _
+  })
+}
+
+test "a console that has stopped reading holds up no other's sweep, and no shutdown"
+    with scenarios {
+  with_server(() => {
+    console = start_unread_sweep(each(8, 100), each(true, false))
+    wait(30m)
+    expect send_and_close(sweep_all) is [.., :verdict(end)] and end.checked == 100
+    since = checkpoint()
+    send_sigterm()
+    expect since.exit_codes() == [0] and checkpoint().at - since.at <= 4000
+    Net.close(console.socket)
+  })
+}
+
 // ---- Studies that take time
 
 // The real listener, with a worker that takes ten minutes over each job.
-fn slow_main() -> u8 {
-  with Shared = state.new() {
-    has_listened = listener.serve(
-      "127.0.0.1",
-      8090,
-      talk.options,
-      _ => {},
-      connection => talk.handle_connection(edit connection),
-      talk.send_goodbye,
-      background: work_slowly,
-    )
-    if has_listened { 0 } else { 1 }
-  }
-}
+fn slow_main() -> u8 { serve_room(talk.options, is_slow: true) }
 
 fn work_slowly() {
   tasks.workers(
