@@ -30,6 +30,8 @@
 16. My `stop` ends my one sweep and nothing else. Every other study, mine or anyone's, has the
     results that it would have had.
 17. The room's network is never replaced by a snapshot that was read before it.
+18. If I keep reading at the pace that README.md states, I get every result and every verdict, even
+    after closing my sending side.
 
 ## Other rules
 - Consoles share one network, so a snapshot from any of them replaces it for all.
@@ -56,11 +58,10 @@
   are still delivered, ahead of the `superseded`, and carry their own snapshot's number.
 - A console's next request is read only once its what-if has been answered or superseded.
 - An answer comes after any results that were already on their way to that console.
-- A console that falls behind with its reading has its sweeps paused, and loses no results. It's
-  dropped if it then reads nothing for a minute. It can still write 1 MiB of requests, which are
-  taken up once it reads again.
-- A console is also dropped after an hour with no request and no study running, or if it takes a
-  minute over one request.
+- A console that falls behind with its reading can still write 1 MiB of requests, which are taken up
+  once it reads again.
+- A console is dropped after an hour with no request, no study running and nothing on its way to it,
+  or if it takes a minute over one request.
 - In a full room, a console that has never sent a request may lose its seat to a newcomer after some
   seconds. Otherwise the newcomer is turned away.
 - A console that disconnects loses its studies, and the snapshot stays. One that closes only its

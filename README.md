@@ -124,6 +124,12 @@ rest of its work, and frees its place among the console's eight.
 - Any other number is an `unknown_study`. So a sweep that finishes just ahead of its `stop` gives
   its ordinary verdict, and then that error.
 
+**Slow readers.** A console that falls behind has its sweeps paused, and loses nothing, even if it has
+closed its sending side. It holds up no other console, and a shutdown still takes at most four
+seconds. It's dropped, with no `closing`, only after **an hour** in which the server has seen it read
+nothing. The server sees reading only in steps of some hundreds of KB, so the slowest pace that's
+safe is **ten messages a second, or 1 KB a second** if that's less.
+
 **Limits.** A network has up to 500 stations and 1,000 lines, and has to be connected. Names have 1
 to 64 bytes. Powers and limits are 0 to 1,000,000 MW, with up to six decimal places. Reactances are
 0.000001 to 1,000,000, in any one unit. A request is at most 1 MiB. There can be 100 consoles, each
@@ -217,3 +223,5 @@ Only tested:
 - That the worker wakes and takes the next job, keeps the state that a result was handed to, and
   abandons a study only after a panic.
 - Timeouts, the limits on connections, and shutdown.
+- That a slow reader gets everything. On real sockets that takes seven minutes, so it's run by hand,
+  with `PROGRAM=tmp/main PORT=7400 stet run slow/reading.stet`.

@@ -358,7 +358,7 @@ test "a line that isn't JSON closes the connection" with scenarios {
 
 test "a console may be silent for an hour" with scenarios {
   with_server(() => {
-    _ = load("a", triangle())
+    if each(true, false) { _ = load("a", triangle()) } else { expect receive("a") == "" }
     wait(59m)
     expect receive("a") == ""
     wait(2m)
@@ -401,7 +401,7 @@ test "in a full room, a console that has never sent a request gives up its seat"
 
 test "a shutdown doesn't wait for an idle console" with scenarios {
   with_server(() => {
-    _ = load("a", triangle())
+    if each(true, false) { _ = load("a", triangle()) } else { expect receive("a") == "" }
     since = checkpoint()
     send_sigterm()
     expect since.exit_codes() == [0]
@@ -871,16 +871,16 @@ test "even the same network supersedes a sweep, after the results that came befo
   })
 }
 
-test "a console that stops reading loses nothing for a minute, and then gets no verdict"
+test "a console that stops reading loses nothing for an hour, and then gets no verdict"
     with scenarios {
   with_server(() => {
     _ = load("a", congested_ring())
     start = start_long_sweep("a")
-    pause = each(55s, 65s)
+    pause = each(1h - 5s, 1h + 5s)
     wait(pause)
     rest = write_bytes("a", "", 1s)
     text = start + rest.bytes().utf8_lossy()
-    if pause < 1m {
+    if pause < 1h {
       expect sweep_results(messages(text)).size == 100 and text.contains("verdict")
     } else {
       expect rest.is_closed() and not text.contains("verdict")
@@ -1399,6 +1399,47 @@ test "however little it's behind, a console that reads nothing is dropped after 
     wait(2m)
     expect has_free_seat()
     expect console.rest() fails _
+  })
+}
+
+test "a console's idle hour begins only once it has caught up" with scenarios {
+  with_server(() => {
+    var console = start_unread_sweep(each(8, 100), is_half_closed: false)
+    console.send(each("", what_if("0-1"), stop(0)))
+    wait(50m)
+    var heard = List<Message>()
+    while heard.last() is not some(:verdict(_)) { heard = console.until_notice() }
+    caught_up_at = Clock.monotonic()
+    expect console.rest() is [.., :closing(closing)] and closing.reason is :idle
+    expect 1h - 1s <= Clock.monotonic() - caught_up_at <= 1h + 5s
+  })
+}
+
+test "a request that arrives in two parts isn't timed out while its console is behind"
+    with scenarios {
+  with_server(() => {
+    _ = load("instructor", congested_ring())
+    var console = Reader()
+    request = what_if("0-1")
+    console.socket.add("{sweep_all}\n{request[..10]}")
+    wait(1s)
+    console.send(request[10..].pad_end(each(0, 500_000)))
+    wait(50m)
+    Net.shutdown(console.socket)
+    heard = console.rest()
+    expect requests_answered(heard) == [:sweep, :what_if] and heard.last() is some(:verdict(_))
+  })
+}
+
+test "a console that's catching up on a finished sweep is told of a shutdown" with scenarios {
+  with_server(() => {
+    var console = start_unread_sweep(8, is_half_closed: false), heard = List<Message>()
+    tasks.all(() => {
+      _ = tasks.sleep(500ms)
+      heard = console.rest()
+    }, send_sigterm)
+
+    expect heard is [.., :verdict(_), :closing(closing)] and closing.reason is :shutdown
   })
 }
 

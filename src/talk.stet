@@ -17,11 +17,15 @@ const max_request_size = 1 << 20
 const max_read_ahead = max_request_size + "\r\n".size
 const max_idle = 1h  // A trainee may study one answer for a long time.
 
+// The system shows a console's reading only in large steps, so slow reading can look like none.
+const max_stall = 1h
+
 pub const options: listener.Options = listener.Options {
   max_connections: 100,
   idle_timeout: max_idle,
   read_timeout: 60s,
   request_read_timeout: 60s,
+  write_timeout: max_stall,
   shutdown_timeout: 4s,
   files_per_connection: 0,
   memory_per_connection: 2 * max_request_size,
@@ -53,9 +57,38 @@ fn hear_out(edit connection: listener.Connection, console: ConsoleId) {
   }
 
   deliver(edit connection, console)
+  Net.shutdown(connection.socket)
+  wait_until_received(connection.socket, pause => {
+    not listener.is_draining() and tasks.sleep(pause) is :woke
+  })
+}
+
+// Waits until all that was sent has reached the console's system, or `keep_waiting` returns false.
+// Once a socket is closed, our own system would keep trying for only a few minutes.
+fn wait_until_received(
+  socket: net.Conn,
+  keep_waiting: fn(Duration) -> Bool fails listener.EndReason,
+) {
+  var backlog = Net.unacked_bytes(socket), last_progress = Clock.monotonic()
+  while backlog > 0 {
+    stall = Clock.monotonic() - last_progress
+    if stall >= max_stall or Net.peek(socket) is :broken { fail listener.EndReason.aborted }
+
+    // A console that's keeping up needs only a round trip, so the first pauses are short.
+    if not keep_waiting(min(stall + 10ms, 1s)) { return }
+    left = Net.unacked_bytes(socket)
+    if left < backlog { last_progress = Clock.monotonic() }
+    backlog = left
+  }
 }
 
 fn serve_requests(edit connection: listener.Connection, console: ConsoleId) {
+  // During this first wait, the listener may time a silent console out or give its seat away. After
+  // that it can't tell an idle console from one that's getting results, so wait_while_idle does.
+  connection.mark_idle()
+  _ = connection.peek(1)
+  connection.idle_timeout = forever
+
   loop {
     line = next_line(edit connection, console)
     if line.trim().is_empty() { continue }
@@ -78,17 +111,9 @@ fn serve_requests(edit connection: listener.Connection, console: ConsoleId) {
 
 // Sends messages as they come, until the console has ended a line or closed its sending side.
 fn next_line(edit connection: listener.Connection, console: ConsoleId) -> List<u8> {
-  silent_since = Clock.monotonic()
   loop {
     deliver(edit connection, console)
-
-    // The listener counts all of the silence, but time spent waiting for results isn't idle.
-    connection.idle_timeout = if has_studies(console) {
-      forever
-    } else {
-      Clock.monotonic() - silent_since + max_idle
-    }
-
+    if not has_studies(console) { wait_while_idle(edit connection, console) }
     line = connection.read_line_or(
       max_request_size,
       posted_to(console),
@@ -99,6 +124,17 @@ fn next_line(edit connection: listener.Connection, console: ConsoleId) -> List<u
 
     if line is some(whole) { return whole }
   }
+}
+
+// Returns once there's input or a message. Time that's spent catching up doesn't count as idle.
+fn wait_while_idle(edit connection: listener.Connection, console: ConsoleId) {
+  socket = connection.socket
+  wait_until_received(socket, pause => stays_quiet(edit connection, console, pause))
+  if stays_quiet(edit connection, console, max_idle) { fail listener.EndReason.idle }
+}
+
+fn stays_quiet(edit connection: listener.Connection, console: ConsoleId, time: Duration) -> Bool {
+  connection.wait_for_input_or(posted_to(console), time, () => has_messages(console)) is :timed_out
 }
 
 // Reads what came between the last newline and the close, just as if a newline had followed.
