@@ -1,0 +1,57 @@
+// Consoles that close on the built server, while their planned sweeps have no result to send yet.
+import json
+import net
+import tasks
+import ./harness { Client, with_server }
+import ./networks
+
+const planned_sweep = `{"type":"sweep","plan":{}}`
+
+fn load_mesh(port: net.Port, is_hard: Bool) -> Client {
+  var client = Client(port)
+  client.send(networks.mesh(is_hard))
+  _ = client.receive("loaded")
+  client
+}
+
+// This fills every seat but the one of the console that loaded the mesh.
+fn try_newcomers_after_leavers(port: net.Port, sweeps_each: Int) {
+  var leavers = List.filled_by(99, _ => Client(port))
+  for edit leaver in leavers {
+    for _ in 0..sweeps_each { leaver.send(planned_sweep) }
+    for _ in 0..sweeps_each { _ = leaver.receive("started") }
+  }
+
+  for leaver in leavers { Net.close(leaver.socket) }
+  _ = tasks.sleep(5s)
+
+  var newcomers = List.filled_by(99, _ => Client(port))
+  for newcomer in newcomers { newcomer.send(`{"type":"what_if","line":"l0"}`) }
+  for edit newcomer in newcomers { newcomer.receive_with("answer", `"passed":true`) }
+}
+
+fn try_hearing_out(edit client: Client) {
+  client.send(planned_sweep)
+  Net.shutdown(client.socket)
+  _ = client.receive("started")
+  client.receive_with("verdict", `"verdict":"secure","checked":1000,`)
+  if client.results.size != 1000 { panic("results were lost") }
+  for line in client.results { _ = json.parse(line) }
+  if client.socket.next_line(edit client.lines, allow_unfinished_line: true) {
+    panic("something followed the verdict")
+  }
+}
+
+fn main() {
+  with_server(port => {
+    stayer = load_mesh(port, is_hard: false)
+    try_newcomers_after_leavers(port, sweeps_each: 8)
+    Net.close(stayer.socket)
+  })
+
+  with_server(port => {
+    var stayer = load_mesh(port, is_hard: true)
+    try_newcomers_after_leavers(port, sweeps_each: 1)
+    try_hearing_out(edit stayer)
+  })
+}
