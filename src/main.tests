@@ -1540,6 +1540,84 @@ test "a console is idle only once it has been owed nothing for an hour" (moves: 
   })
 }
 
+fn slow_one_seat_main() -> u8 { serve_room(one_seat, is_slow: true) }
+
+type Parting = sweep | ask | load | close_sending_side | listen(tenths_of_seconds: u8)
+type Partings = List<Parting> where it.size <= 5
+
+test "whatever a console was doing, its seat is free within five seconds of its close" (
+  moves: Partings,
+  has_read_everything: Bool,
+) with scenarios {
+  set_time_limit(120s)
+  scenarios.run(slow_one_seat_main, () => {
+    var console = Reader(), can_send = true, received = List<u8>()
+    _ = console.results_before_reply(snapshot(valley()))
+    for move in moves {
+      match move {
+        :sweep if can_send => _ = console.results_before_reply(sweep_all)
+        :ask if can_send => _ = console.results_before_reply(what_if("dam-town"))
+        :load if can_send => _ = console.results_before_reply(snapshot(valley()))
+        :listen(tenths) => wait(100ms * Int(tenths))
+        else => {
+          Net.shutdown(console.socket)
+          can_send = false
+        }
+      }
+    }
+
+    // Closing with something unread resets the connection, which is easier to notice.
+    if has_read_everything { _ = Net.read_some(console.socket, edit received, 1 << 20) }
+    Net.close(console.socket)
+    wait(5s)
+    expect has_free_seat()
+  })
+}
+
+test "a console that closes during its what-if is gone five seconds after the answer"
+    with scenarios {
+  scenarios.run(slow_one_seat_main, () => {
+    var console = Reader()
+    for _ in 0..2 {
+      _ = console.results_before_reply(snapshot(valley()))
+      _ = console.results_before_reply(sweep_all)
+    }
+
+    console.send(what_if("dam-town"))
+    Net.close(console.socket)
+
+    // The what-if waits for the superseded sweep's job, so nothing is sent before the answer.
+    for _ in 0..2 { wait(10m) }
+    wait(4s)
+    expect has_free_seat()
+  })
+}
+
+test "a console that closes while it's behind is gone within five seconds" with scenarios {
+  scenarios.run(one_seat_main, () => {
+    console = start_unread_sweep(each(8, 100), each(true, false))
+    wait(5m)
+    Net.close(console.socket)
+    wait(5s)
+    expect has_free_seat()
+  })
+}
+
+test "a console that waits long for each result after closing its sending side gets only JSON lines"
+    with scenarios {
+  scenarios.run(slow_main, () => {
+    _ = load("instructor", triangle())
+    var received = List<u8>()
+    console = Reader()
+    console.send(sweep_all)
+    Net.shutdown(console.socket)
+    while console.socket.next() is some(more) { received.extend(more) }
+    expect received.ends_with("}\n")
+    expect messages(received.utf8_lossy())
+      is [:started(_), :checked(_), :checked(_), :checked(_), :verdict(_)]
+  })
+}
+
 test "a console that's hearing its sweep out is told of a shutdown" with scenarios {
   scenarios.run(slow_main, () => {
     _ = load("instructor", valley())
