@@ -32,6 +32,8 @@
 17. The room's network is never replaced by a snapshot that was read before it.
 18. If I keep reading at the pace that README.md states, I get every result and every verdict, even
     after closing my sending side.
+19. The sweeps of a console that has closed its connection don't keep me out of the room for more
+    than five seconds.
 
 ## Other rules
 - Consoles share one network, so a snapshot from any of them replaces it for all.

@@ -130,6 +130,13 @@ seconds. It's dropped, with no `closing`, only after **an hour** in which the se
 nothing. The server sees reading only in steps of some hundreds of KB, so the slowest pace that's
 safe is **ten messages a second, or 1 KB a second** if that's less.
 
+**Leaving.** Within five seconds of a console's close reaching the server, its sweeps have ended and
+its seat is free. If one of its requests is still being worked on, count from that reply. A console
+that closes only its sending side hears its sweeps out. To tell the two apart, the server may then
+send **spaces ahead of a message,** about one a second, and each line is still one JSON object. A
+console that vanishes without closing can keep its seat for up to **an hour** after the server last
+wrote to it. TCP usually gives it up sooner, in 3 to 30 minutes with Linux's defaults.
+
 **Limits.** A network has up to 500 stations and 1,000 lines, and has to be connected. Names have 1
 to 64 bytes. Powers and limits are 0 to 1,000,000 MW, with up to six decimal places. Reactances are
 0.000001 to 1,000,000, in any one unit. A request is at most 1 MiB. There can be 100 consoles, each
@@ -212,8 +219,8 @@ Only tested:
 - That a stop doesn't wait for the worker, or hold up a what-if, and that its verdict's counts match
   the results that reach the console.
 - An isolated area's total generation and demand.
-- Reading requests, including a `stop`'s number and a last request with no newline, and what an
-  `error` says, such as the stations in a `plan_splits`.
+- Reading requests, including nulls, a `stop`'s number and a last request with no newline, and what
+  an `error` says, such as the stations in a `plan_splits`.
 - That each request that has been read is handed on, and that the change it makes is kept. So where
   a rule above says that a request is accepted, it's only tested that nothing refuses it earlier.
 - That a request is read promptly while a sweep is streaming, even to a slow console. A what-if can
@@ -222,6 +229,6 @@ Only tested:
   as a result or a verdict.
 - That the worker wakes and takes the next job, keeps the state that a result was handed to, and
   abandons a study only after a panic.
-- Timeouts, the limits on connections, and shutdown.
+- Timeouts, the limits on connections, freeing the seat of a console that has gone, and shutdown.
 - That a slow reader gets everything. On real sockets that takes seven minutes, so it's run by hand,
   with `PROGRAM=tmp/main PORT=7400 stet run slow/reading.stet`.

@@ -18,7 +18,7 @@ const readers: List<Reader> = [
 fn Reader.hear_everything(self, port: net.Port) {
   var client = Client(port)
   for _ in 0..@sweeps { client.send(sweep_all) }
-  if @is_half_closed { Net.shutdown(client.socket) }
+  if @is_half_closed { client.close_sending_side() }
   for _ in 0..@sweeps { _ = client.receive("started") }
   for _ in 0..@pauses {
     if not client.socket.next_line(edit client.lines) { panic("the server closed the connection") }

@@ -20,6 +20,9 @@ const max_idle = 1h  // A trainee may study one answer for a long time.
 // The system shows a console's reading only in large steps, so slow reading can look like none.
 const max_stall = 1h
 
+// It takes two probes to find that a console has gone, and its seat has to be free in five seconds.
+const probe_interval = 1s
+
 pub const options: listener.Options = listener.Options {
   max_connections: 100,
   idle_timeout: max_idle,
@@ -48,12 +51,15 @@ pub fn handle_connection(edit connection: listener.Connection) {
   serve_requests(edit connection, console) catch :closed { hear_out(edit connection, console) }
 }
 
-// The console may have closed only its sending side. If it has gone, a send will fail.
+// The console may have closed only its sending side. If it has gone, a send will fail. So while
+// there's nothing to tell, it's probed with spaces, which JSON allows ahead of the next message.
 fn hear_out(edit connection: listener.Connection, console: ConsoleId) {
   while has_studies(console) {
     // It's usually a read that notices a shutdown, and there are no more of those.
     if listener.is_draining() { fail listener.EndReason.draining }
-    deliver_next(edit connection, console)
+    waited = connection.wait_for(posted_to(console), probe_interval, () => has_messages(console))
+    if waited is :timed_out { connection.send_while_reading(" ", max_read_ahead) }
+    deliver(edit connection, console)
   }
 
   deliver(edit connection, console)

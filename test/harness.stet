@@ -26,7 +26,12 @@ pub fn with_server<E>(trial: fn(net.Port) fails E) {
   }
 }
 
-pub data Client { socket: net.Conn, lines: streams.LineReader, results: List<Text> = [] }
+pub data Client {
+  socket: net.Conn,
+  lines: streams.LineReader,
+  results: List<Text> = [],
+  is_half_closed: Bool = false,
+}
 
 pub fn Client.new(port: net.Port) -> Client {
   Client {
@@ -37,10 +42,17 @@ pub fn Client.new(port: net.Port) -> Client {
 
 pub fn Client.send(self, request: Str) { @socket.add("{request}\n") }
 
+pub fn Client.close_sending_side(edit self) {
+  Net.shutdown(@socket)
+  @is_half_closed = true
+}
+
 // Returns the next message that isn't one of a sweep's results, which has to be of this type.
 pub fn Client.receive(edit self, kind: Str) -> Text {
   while @socket.next_line(edit @lines) {
-    line = @lines.line().utf8_lossy()
+    received = @lines.line().utf8_lossy()
+    line = received.trim_start()
+    if line != received and not @is_half_closed { panic("an open connection was sent spaces") }
     if line.starts_with(`{"type":"checked"`) {
       @results.push(line)
       continue

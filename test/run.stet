@@ -55,7 +55,7 @@ fn try_full_room(port: net.Port) {
 
   // Waiting for the server to close each connection leaves it empty for the next check.
   for edit client in clients {
-    Net.shutdown(client.socket)
+    client.close_sending_side()
     while client.socket.next_line(edit client.lines) {}
   }
 }
@@ -64,7 +64,7 @@ fn try_full_room(port: net.Port) {
 fn try_whole_sweep(port: net.Port) {
   var client = Client(port)
   client.send(sweep_all)
-  Net.shutdown(client.socket)
+  client.close_sending_side()
   _ = client.receive("started")
   verdict = client.receive("verdict")
   if not verdict.contains(`"verdict":"secure","checked":1000,`) {
@@ -125,7 +125,7 @@ fn try_plans_beside_a_sweep(port: net.Port, network: Mesh, alone: [Text]) {
   sweeper.send(network.snapshot_request())
   _ = sweeper.receive("loaded")
   _ = planner.receive("superseded")
-  Net.shutdown(planner.socket)
+  planner.close_sending_side()
   if planner.socket.next_line(edit planner.lines) { panic("a superseded sweep said more") }
 }
 
@@ -224,7 +224,7 @@ fn try_stop(port: net.Port) {
     panic("wrong verdict after {sent} results: {verdict}")
   }
 
-  Net.shutdown(client.socket)
+  client.close_sending_side()
   if client.socket.next_line(edit client.lines) { panic("a stopped sweep said more") }
 }
 
@@ -232,7 +232,7 @@ fn try_stop(port: net.Port) {
 fn try_last_request(port: net.Port) {
   var client = Client(port)
   client.socket.add(what_if(0) + "\n" + what_if(1).pad_start(1 << 20))
-  Net.shutdown(client.socket)
+  client.close_sending_side()
   for _ in 0..2 { _ = client.receive("answer") }
   if client.socket.next_line(edit client.lines) { panic("there were more replies than requests") }
 }

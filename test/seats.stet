@@ -32,7 +32,7 @@ fn try_newcomers_after_leavers(port: net.Port, sweeps_each: Int) {
 
 fn try_hearing_out(edit client: Client) {
   client.send(planned_sweep)
-  Net.shutdown(client.socket)
+  client.close_sending_side()
   _ = client.receive("started")
   client.receive_with("verdict", `"verdict":"secure","checked":1000,`)
   if client.results.size != 1000 { panic("results were lost") }
