@@ -1362,9 +1362,12 @@ const receive_buffer_size = 32 << 10
 
 type Few = Int where 1 <= it <= 20
 type Minutes = Int where 0 <= it <= 59
-type Reads = List<(Minutes, Few)> where 1 <= it.size <= 4
 
-test "a console that reads something every hour is kept until it has been handed everything" (
+// A scene's waiting write sees no reading until there's room for its whole message.
+type Kilobytes = Int where 6 <= it <= 20
+type Reads = List<(Minutes, Kilobytes)> where 1 <= it.size <= 4
+
+test "a console that's seen to read every hour is kept until it has been handed everything" (
   lines: Few,
   reads: Reads,
   is_half_closed: Bool,
