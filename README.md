@@ -55,8 +55,8 @@ order, and a sweep's messages may come between replies. When a console closes it
 whatever it sent after its last newline is treated just as if a newline had followed. A request that
 a timeout or a shutdown cuts short isn't carried out.
 
-A `plan`, or a sweep's `lines`, counts as left out if it's null. Any other null is a `bad_request`, so
-a line or a figure that a console failed to fill in isn't passed over.
+A `plan`, or a sweep's `lines`, counts as left out if it's null. Any other null is a `bad_request`,
+so a line or a figure that a console failed to fill in isn't passed over.
 
 | Request | Its fields | Reply |
 |-|-|-|
@@ -124,11 +124,11 @@ rest of its work, and frees its place among the console's eight.
 - Any other number is an `unknown_study`. So a sweep that finishes just ahead of its `stop` gives
   its ordinary verdict, and then that error.
 
-**Slow readers.** A console that falls behind has its sweeps paused, and loses nothing, even if it has
-closed its sending side. It holds up no other console, and a shutdown still takes at most four
-seconds. It's dropped, with no `closing`, only after **an hour** in which the server has seen it read
-nothing. The server sees reading only in steps of some hundreds of KB, so the slowest pace that's
-safe is **ten messages a second, or 1 KB a second** if that's less.
+**Slow readers.** A console that falls behind has its sweeps paused, and loses nothing, even if it
+has closed its sending side. It holds up no other console, and a shutdown still takes at most four
+seconds. It's dropped, with no `closing`, only after **an hour** in which the server has seen it
+read nothing. The server sees reading only in steps of some hundreds of KB, so the slowest pace
+that's safe is **ten messages a second, or 1 KB a second** if that's less.
 
 **Leaving.** Within five seconds of a console's close reaching the server, its sweeps have ended and
 its seat is free. If one of its requests is still being worked on, count from that reply. A console
@@ -155,9 +155,9 @@ go by the flows that the server worked out.
 Proved, for every input:
 - **The network** that's loaded is the one that was described, and no name in it is used twice.
   It's refused as split only if it is. A study with no plan is of that network.
-- **The network is only replaced by a newer one.** Each snapshot takes its place in the order before
-  any work is done on it. Once it's ready, it's loaded exactly when it's newer than the room's, and
-  otherwise changes nothing.
+- **The network is only replaced by a newer one.** A snapshot takes its place in the order before
+  it's checked or solved. If it has no flaw, it's loaded exactly when it's newer than the room's,
+  and otherwise changes nothing.
 - **A planned study** is of the snapshot whose number it carries, with the plan's figures and without
   its open lines. Below, that's the study's network. Its `answer`, `started`, `checked` and
   `verdict` are marked as planned, and no other study's are.
@@ -223,6 +223,7 @@ Only tested:
   an `error` says, such as the stations in a `plan_splits`.
 - That each request that has been read is handed on, and that the change it makes is kept. So where
   a rule above says that a request is accepted, it's only tested that nothing refuses it earlier.
+- That snapshots take their places in the order that they were read.
 - That a request is read promptly while a sweep is streaming, even to a slow console. A what-if can
   only overtake once it has been read.
 - That messages get from the outbox to the console once and in order, and that nothing else is sent
