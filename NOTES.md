@@ -1,10 +1,7 @@
 # Notes
 
 ## Open questions
-- When has the server "finished reading" a snapshot that has to wait its turn on its own connection?
-  For now it's when the request is taken up: after that console's earlier requests, and once it
-  reads again if it has fallen behind. So such a snapshot replaces one that another console sent
-  meanwhile.
+None.
 
 ## Rules that must always hold
 1. I'm told "secure" only after every failure that I listed has been checked and has passed.

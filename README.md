@@ -88,11 +88,14 @@ intact flow, and may be negative. Losses whose figures are equal, or differ only
 come in either order, but one that adds even a watt comes before one that adds nothing. A result
 still lists the overloads that were there before, and fails for them.
 
-**Snapshots that overlap.** Of two snapshots, the newer is the one whose request the server finished
-reading later. It reads each console's requests one at a time. A newer snapshot doesn't wait for an
-older one that's slow to load. If the older is ready first, both load. If the newer has already been
-loaded, the older is a `stale_snapshot`, so it takes no number and supersedes no study. A snapshot
-that's refused makes no other stale.
+**Snapshots that overlap.** Of two snapshots, the newer is the one that the server read later. A
+snapshot counts as read when the server takes it up, after its console's earlier requests, and once
+that console reads again if it has fallen behind. So **a snapshot that has waited on its own
+connection can replace one that another console sent meanwhile.**
+
+A newer snapshot doesn't wait for an older one that's slow to load. If the older is ready first, both
+load. If the newer has already been loaded, the older is a `stale_snapshot`, so it takes no number
+and supersedes no study. A snapshot that's refused makes no other stale.
 
 **Plans.** A `plan` holds for its one study, which is of the current snapshot with the plan applied:
 
