@@ -15,24 +15,46 @@ import ./samples { results_of, triangle, valley, verdicts_of, weak_ring }
 
 const sweep_all = `{"type":"sweep"}`
 
-fn with_server(scenario: fn()) {
-  scenarios.run(main, settings: ["--listen", "127.0.0.1:8090"], scenario)
+pub const server_port = 8090
+
+// Work takes no time in a scene, but the slow worker takes ten minutes over each job.
+pub type Pace = instant | slow
+
+// Plays a scene against a fresh server. Unless it's given seats or a pace, that's main itself.
+pub fn with_server(seats: Int? = none, pace: Pace = :instant, scene: fn()) {
+  if seats is none and pace is :instant {
+    scenarios.run(main, settings: ["--listen", "127.0.0.1:{server_port}"], scene)
+  } else {
+    scenarios.run(() => serve_room(seats, pace), scene)
+  }
 }
 
-// What main does, for a scene that needs other options or a slow worker.
-fn serve_room(options: listener.Options, is_slow: Bool) -> u8 {
+// What main does, with the same listener.
+fn serve_room(seats: Int?, pace: Pace) -> u8 {
   with Shared = state.new() {
     has_listened = listener.serve(
       "127.0.0.1",
-      8090,
-      options,
+      server_port,
+      listener.Options { ..talk.options, max_connections: seats else talk.options.max_connections },
       _ => {},
       connection => talk.handle_connection(edit connection),
       talk.send_goodbye,
-      background: () => if is_slow { work_slowly() } else { worker.run() },
+      background: () => if pace is :slow { work_slowly() } else { worker.run() },
     )
     if has_listened { 0 } else { 1 }
   }
+}
+
+fn work_slowly() {
+  tasks.workers(
+    max_tasks: 1,
+    () => state.job_ready.wait_for_item(() => shared_state.read(Shared, room => room.next_job())),
+    job => if tasks.sleep(10m) is :woke {
+      :check(grid, lost) = job.task else panic("these scenes have no planned sweeps")
+      outcome = outage.check(grid, lost)
+      shared_state.change(Shared, (room, tx) => room.finish_job(edit tx, job.study, outcome))
+    },
+  )
 }
 
 // Sends text on the named connection, which stays open, and returns what arrives within a second.
@@ -788,7 +810,7 @@ type Reader { socket: net.Conn, lines: streams.LineReader }
 
 fn Reader.new() -> Reader {
   Reader {
-    socket: net.connect("127.0.0.1", 8090),
+    socket: net.connect("127.0.0.1", server_port),
     lines: streams.LineReader.new_fail_fast(1 << 20),
   }
 }
@@ -1336,10 +1358,6 @@ test "a console that stops its sweep may take an hour to read the verdict, and n
 }
 
 // In a room with one seat, a newcomer can tell whether the server has let a console go.
-const one_seat: listener.Options = listener.Options { ..talk.options, max_connections: 1 }
-
-fn one_seat_main() -> u8 { serve_room(one_seat, is_slow: false) }
-
 fn has_free_seat() -> Bool {
   reply = send("newcomer", stop(0))
   scenarios.close("newcomer")
@@ -1373,7 +1391,7 @@ test "a console that's seen to read every hour is kept until it has been handed 
   is_half_closed: Bool,
 ) with scenarios {
   set_time_limit(120s)
-  scenarios.run(one_seat_main, () => {
+  with_server(seats: 1, () => {
     console = start_unread_sweep(lines, is_half_closed)
     var received = List<u8>(), size_when_let_go: Size? = none
     for (minutes, kilobytes) in reads {
@@ -1395,7 +1413,7 @@ test "a console that's seen to read every hour is kept until it has been handed 
 
 test "however little it's behind, a console that reads nothing is dropped after an hour"
     with scenarios {
-  scenarios.run(one_seat_main, () => {
+  with_server(seats: 1, () => {
     var console = start_unread_sweep(each(8, 100), each(true, false))
     wait(59m)
     expect not has_free_seat()
@@ -1461,23 +1479,8 @@ test "a console that has stopped reading holds up no other's sweep, and no shutd
 
 // ---- Studies that take time
 
-// The real listener, with a worker that takes ten minutes over each job.
-fn slow_main() -> u8 { serve_room(talk.options, is_slow: true) }
-
-fn work_slowly() {
-  tasks.workers(
-    max_tasks: 1,
-    () => state.job_ready.wait_for_item(() => shared_state.read(Shared, room => room.next_job())),
-    job => if tasks.sleep(10m) is :woke {
-      :check(grid, lost) = job.task else panic("these scenes have no planned sweeps")
-      outcome = outage.check(grid, lost)
-      shared_state.change(Shared, (room, tx) => room.finish_job(edit tx, job.study, outcome))
-    },
-  )
-}
-
 test "a console that listens to its sweeps for over an hour gets their verdicts" with scenarios {
-  scenarios.run(slow_main, () => {
+  with_server(pace: :slow, () => {
     _ = load("a", valley())
     for _ in 0..2 { _ = send("a", sweep_all) }
     wait(2h)
@@ -1488,7 +1491,7 @@ test "a console that listens to its sweeps for over an hour gets their verdicts"
 
 test "a stop doesn't wait for the worker, even if its sweep's network has yet to be solved"
     with scenarios {
-  scenarios.run(slow_main, () => {
+  with_server(pace: :slow, () => {
     _ = load("a", weak_ring())
     _ = send("b", what_if("dam-town"))  // This keeps the worker busy.
     for (request, verdict, intact_passed) in [
@@ -1514,7 +1517,7 @@ type Moves = List<Move> where it.size <= 5
 test "a console is idle only once it has been owed nothing for an hour" (moves: Moves)
     with scenarios {
   set_time_limit(120s)
-  scenarios.run(slow_main, () => {
+  with_server(pace: :slow, () => {
     _ = load("a", valley())
     var owed = 0, quiet = 0s, turn = 0
     loop {
@@ -1543,8 +1546,6 @@ test "a console is idle only once it has been owed nothing for an hour" (moves: 
   })
 }
 
-fn slow_one_seat_main() -> u8 { serve_room(one_seat, is_slow: true) }
-
 type Parting = sweep | ask | load | close_sending_side | listen(tenths_of_seconds: u8)
 type Partings = List<Parting> where it.size <= 5
 
@@ -1553,7 +1554,7 @@ test "whatever a console was doing, its seat is free within five seconds of its 
   has_read_everything: Bool,
 ) with scenarios {
   set_time_limit(120s)
-  scenarios.run(slow_one_seat_main, () => {
+  with_server(seats: 1, pace: :slow, () => {
     var console = Reader(), can_send = true, received = List<u8>()
     _ = console.results_before_reply(snapshot(valley()))
     for move in moves {
@@ -1579,7 +1580,7 @@ test "whatever a console was doing, its seat is free within five seconds of its 
 
 test "a console that closes during its what-if is gone five seconds after the answer"
     with scenarios {
-  scenarios.run(slow_one_seat_main, () => {
+  with_server(seats: 1, pace: :slow, () => {
     var console = Reader()
     for _ in 0..2 {
       _ = console.results_before_reply(snapshot(valley()))
@@ -1597,7 +1598,7 @@ test "a console that closes during its what-if is gone five seconds after the an
 }
 
 test "a console that closes while it's behind is gone within five seconds" with scenarios {
-  scenarios.run(one_seat_main, () => {
+  with_server(seats: 1, () => {
     console = start_unread_sweep(each(8, 100), each(true, false))
     wait(5m)
     Net.close(console.socket)
@@ -1608,7 +1609,7 @@ test "a console that closes while it's behind is gone within five seconds" with 
 
 test "a console that waits long for each result after closing its sending side gets only JSON lines"
     with scenarios {
-  scenarios.run(slow_main, () => {
+  with_server(pace: :slow, () => {
     _ = load("instructor", triangle())
     var received = List<u8>()
     console = Reader()
@@ -1622,7 +1623,7 @@ test "a console that waits long for each result after closing its sending side g
 }
 
 test "a console that's hearing its sweep out is told of a shutdown" with scenarios {
-  scenarios.run(slow_main, () => {
+  with_server(pace: :slow, () => {
     _ = load("instructor", valley())
     var console = Reader()
     console.send(sweep_all)
@@ -1636,7 +1637,7 @@ test "a console that's hearing its sweep out is told of a shutdown" with scenari
 
 test "whatever a console is waiting for, a shutdown ends with a notice and no verdict"
     with scenarios {
-  scenarios.run(slow_main, () => {
+  with_server(pace: :slow, () => {
     _ = load("instructor", valley())
     var console = Reader()
     console.send(sweep_all)
