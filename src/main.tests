@@ -9,11 +9,13 @@ import server/scenarios { checkpoint, send_sigterm, wait, write_bytes }
 import ./grid { Description, Name }
 import ./outage
 import ./plan { Figures, Plan }
-import ./protocol { Finding, Message, Request, SweepRequest, WhatIf }
+import ./protocol { Finding, Message }
 import ./report { Report }
 import ./samples { results_of, triangle, valley, verdicts_of, weak_ring }
-
-const sweep_all = `{"type":"sweep"}`
+import ./scenes/helpers/wire {
+  Batch, RequestKind, flows, generating, kind_answered, lost_lines, messages, no_snapshot, refusal,
+  requests_answered, snapshot, stop, sweep, unknown_study, what_if,
+}
 
 pub const server_port = 8090
 
@@ -64,26 +66,6 @@ fn send(console: Str, request: Str) -> Text { exchange(console, "{request}\n").t
 
 fn receive(console: Str) -> Text { exchange(console, "").trim() }
 
-fn messages(text: Str) -> List<Message> { text.lines().map(line => json.decode<Message>(line)) }
-
-fn snapshot(description: Description) -> Text { json.encode(Request.snapshot(description)) }
-
-fn what_if(line: Str) -> Text { json.encode(Request.what_if(WhatIf { line })) }
-
-fn sweep_of(lines: List<Name>) -> Text { json.encode(Request.sweep(SweepRequest { lines })) }
-
-fn sweep_results(replies: [Message]) -> List<Report> {
-  replies.filter_map(reply => if reply is :checked(finding) { some(finding.result) } else { none })
-}
-
-fn lost_lines(replies: [Message]) -> List<Text> {
-  sweep_results(replies).map(result => Text(result.lost else panic("no line was lost")))
-}
-
-fn refusal(code: Str, message: Str) -> Text {
-  json.object().put("type", "error").put("code", code).put("message", message).finish()
-}
-
 // Returns the new snapshot's number.
 fn load(console: Str, description: Description) -> Int {
   [:loaded(loaded)] = messages(send(console, snapshot(description))) else panic("it wasn't loaded")
@@ -129,7 +111,7 @@ test "consoles that load at once each get a different snapshot number, or are st
 
     expect loads.map(each => each.snapshot).sorted() == List.filled_by(loads.size, i => i + 1)
     newest = loads.max_by(each => each.snapshot) else panic("even the newest was stale")
-    answer = answer_to(planned_what_if(none, Plan {}))
+    answer = answer_to(what_if(plan: Plan {}))
     expect answer.snapshot == newest.snapshot and answer.result == newest.result
   })
 }
@@ -142,7 +124,7 @@ test "a what-if is answered with every flow, the overloads and the stations cut 
     expect answer.snapshot == 1 and answer.result.lost == "town-farm" and not answer.result.passed
     expect answer.result.isolated?.stations == ["farm", "mine"]
     expect answer.result.overloads.map(each => each.line) == ["dam-town"]
-    expect (answer.result.flows else []).map(each => each.flow_mw) == [30, 30, 60, 0, 0]
+    expect flows(answer) == [30, 30, 60, 0, 0]
   })
 }
 
@@ -161,7 +143,7 @@ test "a what-if is answered even if it leaves the slack with a huge surplus" wit
 
 test "a what-if needs a snapshot, and a line of it" with scenarios {
   with_server(() => {
-    expect send("a", what_if("dam-mill")) == refusal("no_snapshot", "send a snapshot first")
+    expect send("a", what_if("dam-mill")) == no_snapshot
     _ = load("a", triangle())
     expect send("a", what_if("dam-moon")) == refusal("unknown_line", "no line is named dam-moon")
   })
@@ -186,7 +168,7 @@ test "requests that are sent together are answered in order" with scenarios {
 test "a request that needs no work still waits for the what-if before it" with scenarios {
   with_server(() => {
     _ = load("a", triangle())
-    requests = [what_if("dam-town"), what_if("dam-moon"), what_if("dam-mill"), sweep_all]
+    requests = [what_if("dam-town"), what_if("dam-moon"), what_if("dam-mill"), sweep()]
     expect messages(send("a", requests.join("\n")))
       is [:answer(_), :error(_), :answer(_), :started(_), ..]
   })
@@ -197,8 +179,8 @@ test "a sweep streams its results, worst first, and ends with a verdict" with sc
     var network = valley()
     network.lines[1].limit_mw = 50
     _ = load("a", network)
-    replies = messages(send("a", sweep_all))
-    results = sweep_results(replies)
+    replies = messages(send("a", sweep()))
+    results = results_of(replies)
     expect replies.size == 7 and replies[0] is :started(started) and started.listed == 5
     expect results.map(each => each.passed) == [false, false, false, true, true]
     expect results[0].isolated?.stations == ["farm", "mine"]
@@ -217,11 +199,11 @@ test "an old overload doesn't hide new trouble, though every result still fails 
     with scenarios {
   with_server(() => {
     _ = load("a", samples.overloaded_city())
-    replies = messages(send("a", sweep_all))
+    replies = messages(send("a", sweep()))
     order = lost_lines(replies)
     expect order[..3] == ["city", "town-2", "town-1"]
     expect order[3..].sorted() == ["mill-1", "mill-2"]
-    expect sweep_results(replies)[1..].all(result => result.overloads[0].line == "city")
+    expect results_of(replies)[1..].all(result => result.overloads[0].line == "city")
     expect replies.last() is some(:verdict(end))
       and end.verdict is :insecure
       and (end.checked, end.failed, end.intact_passed) == (5, 5, false)
@@ -242,7 +224,7 @@ test "a new overload and a worsened one go by how much each adds" with scenarios
         ),
       )
 
-      order = lost_lines(messages(send("a", sweep_all)))
+      order = lost_lines(messages(send("a", sweep())))
       expect order.map(name => name.cut('-').0).join(" ") == expected
     }
   })
@@ -264,8 +246,8 @@ test "the last of many listed failures can make a sweep insecure" with scenarios
     network.lines.push(samples.line("39-0"))  // This leaves station 40 on a spur of a ring.
     _ = load("a", network)
     listed: List<Name> = network.lines[..40].map(line => line.name)
-    replies = messages(send("a", sweep_of(listed)))
-    expect listed.all(name => sweep_results(replies).count(result => result.lost == name) == 1)
+    replies = messages(send("a", sweep(listed)))
+    expect listed.all(name => results_of(replies).count(result => result.lost == name) == 1)
     expect replies.last() is some(:verdict(end))
       and end.verdict is :insecure
       and (end.checked, end.failed) == (40, 1)
@@ -280,7 +262,7 @@ test "a study is of the line with exactly that name" with scenarios {
     _ = load("a", network)
     for at, name in names {
       [:answer(answer)] = messages(send("a", what_if(name))) else panic("no answer")
-      [swept] = sweep_results(messages(send("a", sweep_of([name])))) else panic("not one result")
+      [swept] = results_of(messages(send("a", sweep([name])))) else panic("not one result")
       for result in [answer.result, swept] {
         expect result.lost == name and result.isolated?.stations[0] == "{at + 1}"
       }
@@ -288,7 +270,7 @@ test "a study is of the line with exactly that name" with scenarios {
 
     for name in ["l100", "a", "1", "L"] {
       unknown = refusal("unknown_line", "no line is named {name}")
-      expect send("a", what_if(name)) == unknown and send("a", sweep_of(names + [name])) == unknown
+      expect send("a", what_if(name)) == unknown and send("a", sweep(names + [name])) == unknown
     }
   })
 }
@@ -296,7 +278,7 @@ test "a study is of the line with exactly that name" with scenarios {
 test "a sweep of nothing, or of a misspelled line, is refused and never called secure"
     with scenarios {
   with_server(() => {
-    expect send("a", sweep_all) == refusal("no_snapshot", "send a snapshot first")
+    expect send("a", sweep()) == no_snapshot
     _ = load("a", triangle())
     expect send("a", `{"type":"sweep","lines":[]}`)
       == refusal("empty_sweep", "a sweep needs at least one line")
@@ -401,12 +383,11 @@ test "a request has a minute to arrive, even if it keeps trickling in" with scen
 
 test "the room holds 100 consoles, and a seat is free again once one leaves" with scenarios {
   with_server(() => {
-    no_snapshot = refusal("no_snapshot", "send a snapshot first")
-    for i in 0..100 { expect send("console-{i}", sweep_all) == no_snapshot }
-    expect send("late", sweep_all) == `{"type":"closing","reason":"full"}`
+    for i in 0..100 { expect send("console-{i}", sweep()) == no_snapshot }
+    expect send("late", sweep()) == `{"type":"closing","reason":"full"}`
     scenarios.close("console-0")
     wait(1s)
-    expect send("later", sweep_all) == no_snapshot
+    expect send("later", sweep()) == no_snapshot
   })
 }
 
@@ -434,33 +415,17 @@ test "a shutdown doesn't wait for an idle console" with scenarios {
 
 // ---- Plans
 
-fn planned_what_if(line: Name?, plan: Plan) -> Text {
-  json.encode(Request.what_if(WhatIf { line: line.map(name => some(name)), plan }))
-}
-
-fn planned_sweep(lines: List<Name>?, plan: Plan) -> Text {
-  json.encode(Request.sweep(SweepRequest { lines, plan }))
-}
-
-fn generating(name: Name, generation_mw: grid.Power) -> Plan {
-  Plan { stations: [Figures { name, generation_mw }] }
-}
-
 fn answer_to(request: Str) -> Finding {
   [:answer(answer)] = messages(send("a", request)) else panic("no answer")
   answer
 }
 
-fn flows(answer: Finding) -> List<grid.Mw> {
-  (answer.result.flows else []).map(each => each.flow_mw)
-}
-
 test "a plan holds for its one what-if, to the watt" with scenarios {
   with_server(() => {
     _ = load("a", weak_ring())
-    cured = answer_to(planned_what_if("dam-town", generating("town", 46)))
+    cured = answer_to(what_if("dam-town", generating("town", 46)))
     expect cured.result.passed and flows(cured)[1] == 50 and cured.result.slack_mw == -46
-    short = answer_to(planned_what_if("dam-town", generating("town", 45.999999)))
+    short = answer_to(what_if("dam-town", generating("town", 45.999999)))
     expect not short.result.passed and flows(short)[1] == 50.000001
     real = answer_to(what_if("dam-town"))
     expect flows(real)[1] == 96 and real.result.slack_mw == 0
@@ -538,8 +503,8 @@ test "a null anywhere in any request is refused, except for a whole plan or a sw
     each(
       snapshot(samples.pair()),
       what_if("east"),
-      planned_what_if("east", plan),
-      planned_sweep(["east"], plan),
+      what_if("east", plan),
+      sweep(["east"], plan),
       stop(1),
     )
   )
@@ -557,26 +522,27 @@ test "a null anywhere in any request is refused, except for a whole plan or a sw
 test "an isolated area's totals are the planned ones" with scenarios {
   with_server(() => {
     _ = load("a", weak_ring())
-    result = answer_to(planned_what_if("town-farm", generating("farm", 5))).result
+    result = answer_to(what_if("town-farm", generating("farm", 5))).result
     expect result.isolated == report.Area { stations: ["farm"], generation_mw: 5, demand_mw: 6 }
     expect result.slack_mw == -6
   })
 }
 
-fn planned(is_sweep: Bool, line: Name, plan: Plan) -> Text {
-  if is_sweep { planned_sweep([line], plan) } else { planned_what_if(line, plan) }
+fn expect_both_studies_refused(line: Name, plan: Plan, wanted: Str) {
+  for request in [what_if(line, plan), sweep([line], plan)] { expect send("a", request) == wanted }
 }
 
 test "a bad plan is refused, and starts no study" with scenarios {
-  is_sweep = each(true, false)
   with_server(() => {
-    expect send("a", planned(is_sweep, "mill-town", Plan {}))
-      == refusal("no_snapshot", "send a snapshot first")
+    expect_both_studies_refused("mill-town", Plan {}, no_snapshot)
     _ = load("a", weak_ring())
-    expect send("a", planned(is_sweep, "dam-mill", Plan { open: ["dam-town", "mill-town"] }))
-      == `{"type":"error","code":"plan_splits",`
+    expect_both_studies_refused(
+      "dam-mill",
+      Plan { open: ["dam-town", "mill-town"] },
+      `{"type":"error","code":"plan_splits",`
         + `"message":"the open lines cut stations off from the slack station",`
-        + `"stations":["town","farm"]}`
+        + `"stations":["town","farm"]}`,
+    )
 
     town = Figures { name: "town" }
     for (plan, code, message) in [
@@ -589,11 +555,14 @@ test "a bad plan is refused, and starts no study" with scenarios {
       ),
       (Plan { open: ["dam-farm"] }, "unknown_line", "no line is named dam-farm"),
     ] {
-      expect send("a", planned(is_sweep, "mill-town", plan)) == refusal(code, message)
+      expect_both_studies_refused("mill-town", plan, refusal(code, message))
     }
 
-    expect send("a", planned(is_sweep, "dam-moon", Plan {}))
-      == refusal("unknown_line", "no line is named dam-moon")
+    expect_both_studies_refused(
+      "dam-moon",
+      Plan {},
+      refusal("unknown_line", "no line is named dam-moon"),
+    )
     expect answer_to(what_if("mill-town")).study == 1
   })
 }
@@ -603,13 +572,13 @@ test "a planned sweep can be secure where the real network isn't, and each messa
   with_server(() => {
     _ = load("a", weak_ring())
     ring: List<Name> = ["dam-mill", "mill-town", "dam-town"]
-    replies = send("a", planned_sweep(ring, generating("town", 46))).lines()
+    replies = send("a", sweep(ring, generating("town", 46))).lines()
     expect replies.size == 5
       and replies.all(reply => reply.contains(`"snapshot":1,"planned":true,`))
     expect lost_lines(messages(replies[1])) == ["dam-town"]
     expect replies[4].ends_with(`"verdict":"secure","checked":3,"failed":0,"intact_passed":true}`)
 
-    real = send("a", sweep_of(ring))
+    real = send("a", sweep(ring))
     expect real.contains(`"verdict":"insecure"`) and not real.contains("planned")
   })
 }
@@ -619,17 +588,16 @@ test "a planned sweep lists the lines that aren't open, and finds the splits tha
   with_server(() => {
     _ = load("a", weak_ring())
     plan = Plan { stations: [Figures { name: "mill", demand_mw: 97 }], open: ["mill-town"] }
-    replies = messages(send("a", planned_sweep(none, plan)))
+    replies = messages(send("a", sweep(plan: plan)))
     expect replies[0] is :started(started) and started.listed == 3
     expect lost_lines(replies) == ["dam-mill", "dam-town", "town-farm"]
-    areas = sweep_results(replies).filter_map(result => result.isolated)
+    areas = results_of(replies).filter_map(result => result.isolated)
     expect areas.map(area => (area.stations.join(" "), area.demand_mw))
       == [("mill", 97), ("town farm", 96), ("farm", 6)]
     expect replies.last() is some(:verdict(end))
       and end.verdict is :insecure
       and (end.failed, end.intact_passed) == (3, true)
-    expect send("a", planned_sweep([], plan))
-      == refusal("empty_sweep", "a sweep needs at least one line")
+    expect send("a", sweep([], plan)) == refusal("empty_sweep", "a sweep needs at least one line")
   })
 }
 
@@ -638,9 +606,9 @@ test "a plan that overloads the intact network is insecure, though the listed fa
   with_server(() => {
     _ = load("a", weak_ring())
     plan = generating("mill", 90)
-    expect flows(answer_to(planned_what_if(none, plan)))[1] == 62
+    expect flows(answer_to(what_if(plan: plan)))[1] == 62
     [:started(_), :checked(finding), :verdict(end)] =
-      messages(send("a", planned_sweep(["mill-town"], plan))) else panic("wrong replies")
+      messages(send("a", sweep(["mill-town"], plan))) else panic("wrong replies")
     expect finding.result.passed
     expect end.verdict is :insecure and (end.failed, end.intact_passed) == (0, false)
   })
@@ -728,7 +696,7 @@ test "a plan gives the results that loading its network would" (
 
     (plan, replaced) = remedy(network, edits)
     _ = load("a", network)
-    swept = messages(send("a", planned_sweep(none, plan)))
+    swept = messages(send("a", sweep(plan: plan)))
     if swept is [:error(refused)] {
       expect refused.code is :plan_splits
       expect send("a", snapshot(replaced)) == refusal(
@@ -738,16 +706,16 @@ test "a plan gives the results that loading its network would" (
       return
     }
 
-    intact = answer_to(planned_what_if(none, plan)).result
-    answers = replaced.lines.map(line => answer_to(planned_what_if(line.name, plan)).result)
+    intact = answer_to(what_if(plan: plan)).result
+    answers = replaced.lines.map(line => answer_to(what_if(line.name, plan)).result)
     [:loaded(loaded)] = messages(send("a", snapshot(replaced))) else panic("it wasn't loaded")
     expect intact == with_open_lines(loaded.result, network)
     for at, line in replaced.lines {
       expect answers[at] == with_open_lines(answer_to(what_if(line.name)).result, network)
     }
 
-    wanted = messages(send("a", sweep_all))
-    expect sweep_results(swept) == sweep_results(wanted)
+    wanted = messages(send("a", sweep()))
+    expect results_of(swept) == results_of(wanted)
     expect swept.last() is some(:verdict(end))
       and wanted.last() is some(:verdict(real))
       and end == protocol.Conclusion { ..real, study: 1, snapshot: 1, planned: true }
@@ -759,9 +727,9 @@ test "plans that race each other and a snapshot hold for their own study and net
   with_server(() => {
     _ = load("instructor", triangle(80))
     requests = [
-      planned_sweep(none, generating("town", 10)),
-      planned_what_if("dam-town", generating("town", 15)),
-      sweep_all,
+      sweep(plan: generating("town", 10)),
+      what_if("dam-town", generating("town", 15)),
+      sweep(),
       snapshot(triangle(77)),
     ]
     replies = simulate(only: [], () => tasks.map_index(4, i => send("console-{i}", requests[i])))
@@ -800,7 +768,7 @@ fn congested_ring(size: Size = 100) -> Description {
 
 // Returns the little that was read.
 fn start_long_sweep(console: Str) -> Text {
-  start = write_bytes(console, "{sweep_all}\n", 0s)
+  start = write_bytes(console, "{sweep()}\n", 0s)
   wait(1s)
   start.bytes().utf8_lossy()
 }
@@ -832,7 +800,7 @@ test "a what-if overtakes the sweep of a console that's behind with its reading"
   with_server(() => {
     _ = load("instructor", congested_ring())
     var console = Reader()
-    console.send(sweep_all)
+    console.send(sweep())
     wait(1s)
     expect messages(send("b", what_if("0-1"))) is [:answer(_)]
 
@@ -851,7 +819,7 @@ fn Reader.results_before_reply(edit self, request: Str) -> Int {
   var results = 0
   loop {
     message = @next() else panic("there was no reply")
-    if message is :loaded(_) | :answer(_) | :started(_) | :error(_) { return results }
+    if kind_answered(message) is not none { return results }
     results += 1
     wait(10ms)
   }
@@ -861,7 +829,7 @@ test "a slow reader's second what-if overtakes its sweep, as its first did" with
   with_server(() => {
     _ = load("instructor", congested_ring(300))
     var console = Reader()
-    _ = console.results_before_reply(sweep_all)
+    _ = console.results_before_reply(sweep())
     wait(1s)
     for _ in 0..2 { expect console.results_before_reply(what_if("0-1")) < 20 }
   })
@@ -903,7 +871,7 @@ test "a console that stops reading loses nothing for an hour, and then gets no v
     rest = write_bytes("a", "", 1s)
     text = start + rest.bytes().utf8_lossy()
     if pause < 1h {
-      expect sweep_results(messages(text)).size == 100 and text.contains("verdict")
+      expect results_of(messages(text)).size == 100 and text.contains("verdict")
     } else {
       expect rest.is_closed() and not text.contains("verdict")
     }
@@ -916,28 +884,6 @@ test "a console that's behind with its reading can still send a large snapshot" 
     start = start_long_sweep("a")
     rest = send("a", snapshot(triangle()).pad_end(each(100_000, 1 << 20)))
     expect messages(start + rest) is [.., :superseded(_), :loaded(_)]
-  })
-}
-
-type RequestKind = snapshot | what_if | sweep | mistake
-type Batch = List<RequestKind> where 1 <= it.size <= 6
-
-fn RequestKind.request(self, ring: Description) -> Text {
-  match self {
-    :snapshot => snapshot(ring)
-    :what_if => what_if("0-1")
-    :sweep => sweep_of(ring.lines[..15].map(line => line.name))
-    :mistake => what_if("moon")
-  }
-}
-
-fn requests_answered(heard: [Message]) -> List<RequestKind> {
-  heard.filter_map(message => match message {
-    :loaded(_) => some(RequestKind.snapshot)
-    :answer(_) => some(RequestKind.what_if)
-    :started(_) => some(RequestKind.sweep)
-    :error(_) => some(RequestKind.mistake)
-    else => none
   })
 }
 
@@ -966,7 +912,7 @@ test "no request waits for a sweep, but only for the results that are already on
     _ = load("instructor", network)
     var console = Reader(), is_sweeping = false
     for kind in batch {
-      if not is_sweeping { _ = console.results_before_reply(sweep_all) }
+      if not is_sweeping { _ = console.results_before_reply(sweep()) }
       is_sweeping = kind is not :snapshot
       wait(1s)
       request = kind.request(network).pad_end(if is_padded { 200_000 } else { 0 })
@@ -979,7 +925,7 @@ test "a request that's half sent survives the results that arrive meanwhile" wit
   with_server(() => {
     _ = load("a", triangle())
     request = what_if("dam-town")
-    expect messages(exchange("a", "{sweep_all}\n{request[..10]}")).last() is some(:verdict(_))
+    expect messages(exchange("a", "{sweep()}\n{request[..10]}")).last() is some(:verdict(_))
     expect messages(send("a", request[10..])) is [:answer(answer)]
       and answer.result.lost == "dam-town"
   })
@@ -991,7 +937,7 @@ test "the server carries on when a console leaves in the middle of a sweep" with
     _ = start_long_sweep("a")
     scenarios.close("a")
     expect load("b", triangle()) == 2
-    expect messages(send("b", sweep_all)).last() is some(:verdict(end)) and end.verdict is :secure
+    expect messages(send("b", sweep())).last() is some(:verdict(end)) and end.verdict is :secure
   })
 }
 
@@ -999,7 +945,7 @@ test "studies that race a snapshot end once, with the truth about their own netw
     with scenarios {
   with_server(() => {
     _ = load("instructor", triangle(100))
-    requests = [sweep_all, what_if("dam-town"), snapshot(triangle(80)), sweep_all]
+    requests = [sweep(), what_if("dam-town"), snapshot(triangle(80)), sweep()]
     replies = simulate(only: [], () => tasks.map_index(4, i => send("console-{i}", requests[i])))
     for reply in replies {
       var heard = messages(reply)
@@ -1019,18 +965,12 @@ test "studies that race a snapshot end once, with the truth about their own netw
 
 // ---- Stopping a sweep
 
-fn stop(study: Int) -> Text { stop_spelled("{study}") }
-
-fn stop_spelled(study: Str) -> Text { `{"type":"stop","study":` + study + "}" }
-
-const unknown_study = refusal("unknown_study", "this console has no running sweep with that number")
-
 test "a stop is answered with the sweep's verdict, after the results on their way" with scenarios {
   with_server(() => {
     _ = load("a", congested_ring())
     start = start_long_sweep("a")
     text = start + send("a", stop(1))
-    sent = sweep_results(messages(text)).size
+    sent = results_of(messages(text)).size
     expect 0 < sent < 100
       and text.ends_with(
         `{"type":"verdict","study":1,"snapshot":1,"verdict":"insecure",`
@@ -1065,14 +1005,14 @@ test "a sweep of the largest network is stopped after its first result, planned 
   with_server(() => {
     _ = load("instructor", samples.twin_ring())
     var console = Reader()
-    (study, first) = console.begin(json.encode(Request.sweep(SweepRequest { plan })))
+    (study, first) = console.begin(sweep(plan: plan))
     if plan is none {
       expect first.overloads.map(each => each.flow_mw.abs()) == [179.640719]
     }
 
     console.send(stop(study))
     heard = console.until_notice()
-    sent = 1 + sweep_results(heard).size
+    sent = 1 + results_of(heard).size
     expect sent < 1000
       and heard.last() is some(:verdict(end))
       and end == protocol.Conclusion {
@@ -1093,10 +1033,10 @@ test "a stop frees one of a console's eight places, and the other seven sweeps g
   set_time_limit(120s)
   with_server(() => {
     _ = load("instructor", samples.twin_ring())
-    alone = sweep_results(send_and_close(sweep_all))
+    alone = results_of(send_and_close(sweep()))
     var console = Reader(), heard = List<Message>()
     for _ in 0..9 {
-      console.send(sweep_all)
+      console.send(sweep())
       heard.append(console.until_notice())
     }
 
@@ -1105,7 +1045,7 @@ test "a stop frees one of a console's eight places, and the other seven sweeps g
     console.send(stop(5))
     heard.append(console.until_notice())
     expect heard.last() is some(:verdict(end)) and end.study == 5 and end.stopped == true
-    console.send(sweep_all)
+    console.send(sweep())
     heard.append(console.until_notice())
     expect heard.last() is some(:started(_))
 
@@ -1125,7 +1065,7 @@ test "another console can't stop my sweep, and I hear nothing of its attempt" wi
   with_server(() => {
     _ = load("instructor", samples.twin_ring())
     var console = Reader()
-    (study, _) = console.begin(sweep_all)
+    (study, _) = console.begin(sweep())
     expect send("b", stop(study)) == unknown_study
     expect console.until_notice() is [.., :verdict(end)]
       and (end.checked, end.stopped) == (1000, none)
@@ -1137,7 +1077,7 @@ test "a stopped sweep can't be stopped again, and isn't superseded" with scenari
   with_server(() => {
     _ = load("instructor", samples.twin_ring())
     var console = Reader()
-    (study, _) = console.begin(sweep_all)
+    (study, _) = console.begin(sweep())
     console.send("{stop(study)}\n{stop(study)}")
     expect console.until_notice() is [.., :verdict(end)] and end.stopped == true
     expect console.until_notice() is [:error(error)] and error.code is :unknown_study
@@ -1156,8 +1096,7 @@ test "stops that race their sweeps, each other and a snapshot get one reply, and
       plan = plans.get(i) else return send_and_close(snapshot(triangle()))
 
       // Each console tries every number, and only one of those can be its own.
-      sweep = json.encode(Request.sweep(SweepRequest { plan }))
-      send_and_close([sweep, stop(1), stop(2), stop(3)].join("\n"))
+      send_and_close([sweep(plan: plan), stop(1), stop(2), stop(3)].join("\n"))
     }))
 
     for at, heard in replies[..3] {
@@ -1182,7 +1121,7 @@ test "only a running sweep can be stopped" with scenarios {
   with_server(() => {
     expect send("a", stop(1)) == unknown_study
     _ = load("a", triangle())
-    finished = send("a", sweep_all)
+    finished = send("a", sweep())
     expect finished.contains("verdict") and not finished.contains("stopped")
     expect answer_to(what_if("dam-town")).study == 2
     for study in -1..=3 { expect send("a", stop(study)) == unknown_study }
@@ -1208,17 +1147,16 @@ test "a study's number goes by its exact value, however it's spelled" with scena
   with_server(() => {
     _ = load("a", congested_ring())
     start = start_long_sweep("a")
-    text = start + send("a", stop_spelled(each("1.0", "1e0", "10e-1", "0.1E+1")))
+    text = start + send("a", stop(each("1.0", "1e0", "10e-1", "0.1E+1")))
     expect messages(text).last() is some(:verdict(end)) and end.stopped == true
 
     long = "9".repeat(1_000_000)
     for whole in ["-0", "18446744073709551617", "1.5e30", "-1e400", long, "1e{long}"] {
-      expect send("a", stop_spelled(whole)) == unknown_study
+      expect send("a", stop(whole)) == unknown_study
     }
 
     for fraction in ["0.5", "1.00000000000000000001", "1e-400", "{long}.5", "1e-{long}"] {
-      expect send("a", stop_spelled(fraction))
-        == refusal("bad_request", `"study": must be a whole number`)
+      expect send("a", stop(fraction)) == refusal("bad_request", `"study": must be a whole number`)
     }
   })
 }
@@ -1239,8 +1177,8 @@ test "a last what-if or sweep needs no newline" with scenarios {
     expect send_and_close(`{"type":"what_if","line":"mill-1"}`) is [:answer(answer)]
       and (answer.result.flows else []).any(each => each.line == "mill-2" and each.flow_mw == 10)
 
-    heard = send_and_close(sweep_all)
-    expect heard is [:started(_), _, _, _, _, _, :verdict(_)] and sweep_results(heard).size == 5
+    heard = send_and_close(sweep())
+    expect heard is [:started(_), _, _, _, _, _, :verdict(_)] and results_of(heard).size == 5
   })
 }
 
@@ -1271,7 +1209,7 @@ test "every request before a close gets its one reply, however the last one ends
   with_server(() => {
     _ = load("instructor", congested_ring())
     var console = Reader()
-    if is_behind { console.send(sweep_all) }
+    if is_behind { console.send(sweep()) }
     wait(1s)
     size = if is_padded { 150_000 } else { 0 }
     requests = batch.map(kind => kind.request(congested_ring()).pad_start(size))
@@ -1288,7 +1226,7 @@ test "every request before a close gets its one reply, however the last one ends
 test "a last line has the same limit on its size as any other" with scenarios {
   with_server(() => {
     excess = each(-1, 0, 1, 2)
-    heard = send_and_close(sweep_all.pad_end((1 << 20) + excess) + each("", "\r", "\n", "\r\n"))
+    heard = send_and_close(sweep().pad_end((1 << 20) + excess) + each("", "\r", "\n", "\r\n"))
     if excess > 0 {
       expect heard is [:closing(closing)] and closing.reason is :too_long
     } else {
@@ -1338,7 +1276,7 @@ test "a console that stops its sweep may take an hour to read the verdict, and n
     network.stations[250].demand_mw = 440
     _ = load("a", network)
     var console = Reader()
-    console.send(sweep_all)
+    console.send(sweep())
     wait(1s)
     console.send(stop(1))
     pause = each(75s, 59m, 61m)
@@ -1350,7 +1288,7 @@ test "a console that stops its sweep may take an hour to read the verdict, and n
 
     expect console.next() is some(:started(_))
     heard = console.until_notice()
-    sent = sweep_results(heard).size
+    sent = results_of(heard).size
     expect heard.last() is some(:verdict(end))
       and end.verdict is :insecure
       and (end.checked, end.failed, end.intact_passed, end.stopped) == (sent, sent, false, true)
@@ -1369,7 +1307,7 @@ fn start_unread_sweep(lines: Size, is_half_closed: Bool) -> Reader {
   network = congested_ring()
   var console = Reader()
   _ = console.results_before_reply(snapshot(network))
-  console.send(sweep_of(network.lines[..lines].map(line => line.name)))
+  console.send(sweep(network.lines[..lines].map(line => line.name)))
   if is_half_closed { Net.shutdown(console.socket) }
   wait(1s)
   console
@@ -1404,7 +1342,7 @@ test "a console that's seen to read every hour is kept until it has been handed 
     while console.socket.next() is some(more) { received.extend(more) }
     story = received.utf8_lossy().trim().trim_suffix(`{"type":"closing","reason":"idle"}`)
     heard = messages(story)
-    expect heard is [:started(_), .., :verdict(_)] and sweep_results(heard).size == lines
+    expect heard is [:started(_), .., :verdict(_)] and results_of(heard).size == lines
 
     // A real system gives up on what a closed socket has yet to deliver, though a scene's doesn't.
     expect story.size - (size_when_let_go else story.size) <= receive_buffer_size
@@ -1442,7 +1380,7 @@ test "a request that arrives in two parts isn't timed out while its console is b
     _ = load("instructor", congested_ring())
     var console = Reader()
     request = what_if("0-1")
-    console.socket.add("{sweep_all}\n{request[..10]}")
+    console.socket.add("{sweep()}\n{request[..10]}")
     wait(1s)
     console.send(request[10..].pad_end(each(0, 500_000)))
     wait(50m)
@@ -1469,7 +1407,7 @@ test "a console that has stopped reading holds up no other's sweep, and no shutd
   with_server(() => {
     console = start_unread_sweep(each(8, 100), each(true, false))
     wait(30m)
-    expect send_and_close(sweep_all) is [.., :verdict(end)] and end.checked == 100
+    expect send_and_close(sweep()) is [.., :verdict(end)] and end.checked == 100
     since = checkpoint()
     send_sigterm()
     expect since.exit_codes() == [0] and checkpoint().at - since.at <= 4000
@@ -1482,10 +1420,10 @@ test "a console that has stopped reading holds up no other's sweep, and no shutd
 test "a console that listens to its sweeps for over an hour gets their verdicts" with scenarios {
   with_server(pace: :slow, () => {
     _ = load("a", valley())
-    for _ in 0..2 { _ = send("a", sweep_all) }
+    for _ in 0..2 { _ = send("a", sweep()) }
     wait(2h)
     heard = messages(receive("a"))
-    expect sweep_results(heard).size == 10 and heard.last() is some(:verdict(_))
+    expect results_of(heard).size == 10 and heard.last() is some(:verdict(_))
   })
 }
 
@@ -1495,9 +1433,9 @@ test "a stop doesn't wait for the worker, even if its sweep's network has yet to
     _ = load("a", weak_ring())
     _ = send("b", what_if("dam-town"))  // This keeps the worker busy.
     for (request, verdict, intact_passed) in [
-      (Text(sweep_all), "incomplete", true),
-      (planned_sweep(none, generating("town", 46)), "incomplete", true),
-      (planned_sweep(none, generating("mill", 90)), "insecure", false),
+      (sweep(), "incomplete", true),
+      (sweep(plan: generating("town", 46)), "incomplete", true),
+      (sweep(plan: generating("mill", 90)), "insecure", false),
     ] {
       [:started(started)] = messages(send("a", request)) else panic("it wasn't started")
       expect send("a", stop(started.study)).ends_with(
@@ -1526,7 +1464,7 @@ test "a console is idle only once it has been owed nothing for an hour" (moves: 
       if move is :be_superseded { _ = load("instructor", valley()) }
       if move is :sweep | :ask { owed += 1 }
       early = exchange("a", match move {
-        :sweep => "{sweep_all}\n"
+        :sweep => "{sweep()}\n"
         :ask => "{what_if("dam-town")}\n"
         :listen | :be_superseded => ""
       })
@@ -1559,7 +1497,7 @@ test "whatever a console was doing, its seat is free within five seconds of its 
     _ = console.results_before_reply(snapshot(valley()))
     for move in moves {
       match move {
-        :sweep if can_send => _ = console.results_before_reply(sweep_all)
+        :sweep if can_send => _ = console.results_before_reply(sweep())
         :ask if can_send => _ = console.results_before_reply(what_if("dam-town"))
         :load if can_send => _ = console.results_before_reply(snapshot(valley()))
         :listen(tenths) => wait(100ms * Int(tenths))
@@ -1584,7 +1522,7 @@ test "a console that closes during its what-if is gone five seconds after the an
     var console = Reader()
     for _ in 0..2 {
       _ = console.results_before_reply(snapshot(valley()))
-      _ = console.results_before_reply(sweep_all)
+      _ = console.results_before_reply(sweep())
     }
 
     console.send(what_if("dam-town"))
@@ -1613,7 +1551,7 @@ test "a console that waits long for each result after closing its sending side g
     _ = load("instructor", triangle())
     var received = List<u8>()
     console = Reader()
-    console.send(sweep_all)
+    console.send(sweep())
     Net.shutdown(console.socket)
     while console.socket.next() is some(more) { received.extend(more) }
     expect received.ends_with("}\n")
@@ -1626,7 +1564,7 @@ test "a console that's hearing its sweep out is told of a shutdown" with scenari
   with_server(pace: :slow, () => {
     _ = load("instructor", valley())
     var console = Reader()
-    console.send(sweep_all)
+    console.send(sweep())
     Net.shutdown(console.socket)
     wait(15m)
     send_sigterm()
@@ -1640,9 +1578,9 @@ test "whatever a console is waiting for, a shutdown ends with a notice and no ve
   with_server(pace: :slow, () => {
     _ = load("instructor", valley())
     var console = Reader()
-    console.send(sweep_all)
+    console.send(sweep())
     wait(1s)
-    console.socket.add(each("", "{sweep_all}\n", "{what_if("dam-town")}\n"))
+    console.socket.add(each("", "{sweep()}\n", "{what_if("dam-town")}\n"))
     is_half_closed = each(true, false)
     if is_half_closed { Net.shutdown(console.socket) }
     wait(each(1s, 15m, 25m), jumps: 10)
@@ -1659,7 +1597,7 @@ test "a shutdown lets a slow reader have the results on their way, and then the 
   with_server(() => {
     _ = load("instructor", congested_ring(300))
     var console = Reader(), last: Message? = none
-    console.send(sweep_all)
+    console.send(sweep())
     if each(true, false) { Net.shutdown(console.socket) }
     wait(1s)
     tasks.all(() => {

@@ -135,9 +135,11 @@ fn sketch_line(name: Str, parts: LineSketch) -> LineDescription {
   line(name, "1e{parts.decades}".to_float() else panic("that's a number"), Mw(parts.limit_mw))
 }
 
-pub fn results_of(heard: [Message], study: Int) -> List<Report> {
+// The results of one sweep, or of any.
+pub fn results_of(heard: [Message], study: Int? = none) -> List<Report> {
   heard.filter_map(each => {
-    if each is :checked(finding) and finding.study == study { some(finding.result) } else { none }
+    :checked(finding) = each else return none
+    if study is none or study == finding.study { some(finding.result) } else { none }
   })
 }
 
