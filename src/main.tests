@@ -3,7 +3,6 @@
 import json
 import net
 import shared_state
-import streams
 import tasks
 import server/scenarios { checkpoint, send_sigterm, wait, write_bytes }
 import ./grid { Description, Name }
@@ -11,7 +10,11 @@ import ./outage
 import ./plan { Figures, Plan }
 import ./protocol { Finding, Message }
 import ./report { Report }
-import ./samples { results_of, triangle, valley, verdicts_of, weak_ring }
+import ./scenes/helpers/consoles {
+  Reader, answer_to, exchange, has_free_seat, load, receive, send, send_and_close,
+  start_unread_sweep,
+}
+import ./samples { congested_ring, results_of, triangle, valley, verdicts_of, weak_ring }
 import ./scenes/helpers/wire {
   Batch, RequestKind, flows, generating, kind_answered, lost_lines, messages, no_snapshot, refusal,
   requests_answered, snapshot, stop, sweep, unknown_study, what_if,
@@ -57,19 +60,6 @@ fn work_slowly() {
       shared_state.change(Shared, (room, tx) => room.finish_job(edit tx, job.study, outcome))
     },
   )
-}
-
-// Sends text on the named connection, which stays open, and returns what arrives within a second.
-fn exchange(console: Str, text: Str) -> Text { write_bytes(console, text, 1s).bytes().utf8_lossy() }
-
-fn send(console: Str, request: Str) -> Text { exchange(console, "{request}\n").trim() }
-
-fn receive(console: Str) -> Text { exchange(console, "").trim() }
-
-// Returns the new snapshot's number.
-fn load(console: Str, description: Description) -> Int {
-  [:loaded(loaded)] = messages(send(console, snapshot(description))) else panic("it wasn't loaded")
-  loaded.snapshot
 }
 
 test "a snapshot is answered with the intact network's flows and the tolerance" with scenarios {
@@ -120,7 +110,7 @@ test "a what-if is answered with every flow, the overloads and the stations cut 
     with scenarios {
   with_server(() => {
     _ = load("instructor", valley(59))
-    [:answer(answer)] = messages(send("a", what_if("town-farm"))) else panic("no answer")
+    answer = answer_to(what_if("town-farm"))
     expect answer.snapshot == 1 and answer.result.lost == "town-farm" and not answer.result.passed
     expect answer.result.isolated?.stations == ["farm", "mine"]
     expect answer.result.overloads.map(each => each.line) == ["dam-town"]
@@ -133,7 +123,7 @@ test "a what-if is answered even if it leaves the slack with a huge surplus" wit
     var network = samples.spokes([("city", 6_000)], [("city", 7_000)])
     network.stations[0].generation_mw = 6_000
     _ = load("a", network)
-    [:answer(answer)] = messages(send("a", what_if("city"))) else panic("no answer")
+    answer = answer_to(what_if("city"))
     expect not answer.result.passed and answer.result.slack_mw == -6_000
     expect answer.result.isolated is some(area)
       and area.stations == ["city"]
@@ -261,7 +251,7 @@ test "a study is of the line with exactly that name" with scenarios {
     for at, name in names { network.lines[at].name = name }
     _ = load("a", network)
     for at, name in names {
-      [:answer(answer)] = messages(send("a", what_if(name))) else panic("no answer")
+      answer = answer_to(what_if(name))
       [swept] = results_of(messages(send("a", sweep([name])))) else panic("not one result")
       for result in [answer.result, swept] {
         expect result.lost == name and result.isolated?.stations[0] == "{at + 1}"
@@ -414,11 +404,6 @@ test "a shutdown doesn't wait for an idle console" with scenarios {
 }
 
 // ---- Plans
-
-fn answer_to(request: Str) -> Finding {
-  [:answer(answer)] = messages(send("a", request)) else panic("no answer")
-  answer
-}
 
 test "a plan holds for its one what-if, to the watt" with scenarios {
   with_server(() => {
@@ -757,55 +742,13 @@ test "plans that race each other and a snapshot hold for their own study and net
 // ---- Sweeps that are under way
 // Work takes no time in a scene. So these tests hold a sweep up by leaving its results unread.
 
-// A ring whose every failure overloads nearly every line, so that its results fill a connection.
-fn congested_ring(size: Size = 100) -> Description {
-  Description {
-    slack: "0",
-    stations: List.filled_by(size, i => grid.Station { name: "{i}", demand_mw: 10 }),
-    lines: List.filled_by(size, i => samples.line("{i}-{(i + 1) % size}", 1.0, 1)),
-  }
-}
-
-// Returns the little that was read.
-fn start_long_sweep(console: Str) -> Text {
-  start = write_bytes(console, "{sweep()}\n", 0s)
-  wait(1s)
-  start.bytes().utf8_lossy()
-}
-
-// A console that reads only when it's told to. A scene's own connections read after each write.
-type Reader { socket: net.Conn, lines: streams.LineReader }
-
-fn Reader.new() -> Reader {
-  Reader {
-    socket: net.connect("127.0.0.1", server_port),
-    lines: streams.LineReader.new_fail_fast(1 << 20),
-  }
-}
-
-fn Reader.send(self, request: Str) { @socket.add("{request}\n") }
-
-fn Reader.next(edit self) -> Message? {
-  if @socket.next_line(edit @lines) { json.decode<Message>(@lines.line()) } else { none }
-}
-
-// Reads until the server closes the connection.
-fn Reader.rest(edit self) -> List<Message> {
-  var heard = List<Message>()
-  while @next() is some(message) { heard.push(message) }
-  heard
-}
-
 test "a what-if overtakes the sweep of a console that's behind with its reading" with scenarios {
   with_server(() => {
-    _ = load("instructor", congested_ring())
-    var console = Reader()
-    console.send(sweep())
-    wait(1s)
+    var console = start_unread_sweep()
     expect messages(send("b", what_if("0-1"))) is [:answer(_)]
 
     console.send(what_if("0-1"))
-    Net.shutdown(console.socket)
+    console.close_sending_side()
     wait(1s)
     replies = console.rest()
     expect replies.find_where(reply => reply is :answer(_)) is some(at) and at < 20
@@ -814,11 +757,11 @@ test "a what-if overtakes the sweep of a console that's behind with its reading"
 }
 
 // Reads more slowly than the server works, and returns how many results came before the reply.
-fn Reader.results_before_reply(edit self, request: Str) -> Int {
-  @send(request)
+fn results_before_reply(edit console: Reader, request: Str) -> Int {
+  console.send(request)
   var results = 0
   loop {
-    message = @next() else panic("there was no reply")
+    message = console.next() else panic("there was no reply")
     if kind_answered(message) is not none { return results }
     results += 1
     wait(10ms)
@@ -829,20 +772,21 @@ test "a slow reader's second what-if overtakes its sweep, as its first did" with
   with_server(() => {
     _ = load("instructor", congested_ring(300))
     var console = Reader()
-    _ = console.results_before_reply(sweep())
+    console.send_and_skip_reply(sweep())
     wait(1s)
-    for _ in 0..2 { expect console.results_before_reply(what_if("0-1")) < 20 }
+    for _ in 0..2 {
+      expect results_before_reply(edit console, what_if("0-1")) < 20
+    }
   })
 }
 
 test "another console's snapshot supersedes a sweep, but one that's refused doesn't"
     with scenarios {
   with_server(() => {
-    _ = load("a", congested_ring())
-    start = start_long_sweep("a")
+    var console = start_unread_sweep()
     slack = each("dam", "moon")
     _ = send("b", snapshot(Description { ..triangle(), slack }))
-    text = start + receive("a")
+    text = console.receive()
     is_superseded = text.ends_with(`{"type":"superseded","study":1,"snapshot":1,"by_snapshot":2}`)
     expect is_superseded == (slack == "dam") and text.contains("verdict") != is_superseded
   })
@@ -851,10 +795,9 @@ test "another console's snapshot supersedes a sweep, but one that's refused does
 test "even the same network supersedes a sweep, after the results that came before it"
     with scenarios {
   with_server(() => {
-    _ = load("a", congested_ring())
-    start = start_long_sweep("a")
+    var console = start_unread_sweep()
     _ = load("b", congested_ring())
-    var heard = messages(start + receive("a"))
+    var heard = messages(console.receive())
     expect heard.pop() is some(:superseded(notice)) and notice.by_snapshot == 2
     expect heard.size > 1
       and heard[1..].all(each => each is :checked(finding) and finding.snapshot == 1)
@@ -864,26 +807,29 @@ test "even the same network supersedes a sweep, after the results that came befo
 test "a console that stops reading loses nothing for an hour, and then gets no verdict"
     with scenarios {
   with_server(() => {
-    _ = load("a", congested_ring())
-    start = start_long_sweep("a")
+    var console = start_unread_sweep()
     pause = each(1h - 5s, 1h + 5s)
     wait(pause)
-    rest = write_bytes("a", "", 1s)
-    text = start + rest.bytes().utf8_lossy()
     if pause < 1h {
+      text = console.receive()
       expect results_of(messages(text)).size == 100 and text.contains("verdict")
     } else {
-      expect rest.is_closed() and not text.contains("verdict")
+      // This fails if the connection is still open.
+      var heard = List<Message>()
+      tasks.limit_waits(1s, () => {
+        while console.next_unless_reset() is some(message) { heard.push(message) }
+      })
+
+      expect heard.all(message => message is not :verdict(_))
     }
   })
 }
 
 test "a console that's behind with its reading can still send a large snapshot" with scenarios {
   with_server(() => {
-    _ = load("a", congested_ring())
-    start = start_long_sweep("a")
-    rest = send("a", snapshot(triangle()).pad_end(each(100_000, 1 << 20)))
-    expect messages(start + rest) is [.., :superseded(_), :loaded(_)]
+    var console = start_unread_sweep()
+    console.send(snapshot(triangle()).pad_end(each(100_000, 1 << 20)))
+    expect messages(console.receive()) is [.., :superseded(_), :loaded(_)]
   })
 }
 
@@ -893,11 +839,12 @@ test "a console may write 1 MiB of any requests before it reads, and each gets i
 ) with scenarios {
   set_time_limit(120s)
   with_server(() => {
-    _ = load("a", congested_ring())
-    start = if is_behind { start_long_sweep("a") } else { Text("") }
+    var console = if is_behind { start_unread_sweep() } else { Reader() }
+    if not is_behind { console.send_and_skip_reply(snapshot(congested_ring())) }
     requests = batch.map(kind => kind.request(congested_ring()))
     size = (1 << 20) / batch.size - 1
-    heard = messages(start + send("a", requests.map(request => request.pad_end(size)).join("\n")))
+    console.send(requests.map(request => request.pad_end(size)).join("\n"))
+    heard = messages(console.receive())
     expect requests_answered(heard) == (if is_behind { [RequestKind.sweep] + batch } else { batch })
   })
 }
@@ -912,11 +859,11 @@ test "no request waits for a sweep, but only for the results that are already on
     _ = load("instructor", network)
     var console = Reader(), is_sweeping = false
     for kind in batch {
-      if not is_sweeping { _ = console.results_before_reply(sweep()) }
+      if not is_sweeping { console.send_and_skip_reply(sweep()) }
       is_sweeping = kind is not :snapshot
       wait(1s)
       request = kind.request(network).pad_end(if is_padded { 200_000 } else { 0 })
-      expect console.results_before_reply(request) < 30
+      expect results_before_reply(edit console, request) < 30
     }
   })
 }
@@ -933,9 +880,8 @@ test "a request that's half sent survives the results that arrive meanwhile" wit
 
 test "the server carries on when a console leaves in the middle of a sweep" with scenarios {
   with_server(() => {
-    _ = load("a", congested_ring())
-    _ = start_long_sweep("a")
-    scenarios.close("a")
+    console = start_unread_sweep()
+    Net.close(console.socket)
     expect load("b", triangle()) == 2
     expect messages(send("b", sweep())).last() is some(:verdict(end)) and end.verdict is :secure
   })
@@ -967,9 +913,9 @@ test "studies that race a snapshot end once, with the truth about their own netw
 
 test "a stop is answered with the sweep's verdict, after the results on their way" with scenarios {
   with_server(() => {
-    _ = load("a", congested_ring())
-    start = start_long_sweep("a")
-    text = start + send("a", stop(1))
+    var console = start_unread_sweep()
+    console.send(stop(1))
+    text = console.receive()
     sent = results_of(messages(text)).size
     expect 0 < sent < 100
       and text.ends_with(
@@ -980,24 +926,6 @@ test "a stop is answered with the sweep's verdict, after the results on their wa
   })
 }
 
-// Reads up to and including the next message that isn't one of a sweep's results.
-fn Reader.until_notice(edit self) -> List<Message> {
-  var heard = List<Message>()
-  while heard.last() is none | some(:checked(_)) {
-    heard.push(@next() else panic("the connection was closed"))
-  }
-
-  heard
-}
-
-// Starts a sweep, and returns its number and its first result.
-fn Reader.begin(edit self, request: Str) -> (Int, Report) {
-  @send(request)
-  some(:started(started)) = @next() else panic("it wasn't started")
-  some(:checked(first)) = @next() else panic("there's no result")
-  (started.study, first.result)
-}
-
 test "a sweep of the largest network is stopped after its first result, planned or not"
     with scenarios {
   set_time_limit(120s)
@@ -1005,7 +933,7 @@ test "a sweep of the largest network is stopped after its first result, planned 
   with_server(() => {
     _ = load("instructor", samples.twin_ring())
     var console = Reader()
-    (study, first) = console.begin(sweep(plan: plan))
+    (study, first) = console.begin_sweep(sweep(plan: plan))
     if plan is none {
       expect first.overloads.map(each => each.flow_mw.abs()) == [179.640719]
     }
@@ -1049,7 +977,7 @@ test "a stop frees one of a console's eight places, and the other seven sweeps g
     heard.append(console.until_notice())
     expect heard.last() is some(:started(_))
 
-    Net.shutdown(console.socket)
+    console.close_sending_side()
     heard.append(console.rest())
     expect verdicts_of(heard, 5) is [end] and end.checked == results_of(heard, 5).size
     for study in [2, 3, 4, 6, 7, 8, 9] {
@@ -1065,7 +993,7 @@ test "another console can't stop my sweep, and I hear nothing of its attempt" wi
   with_server(() => {
     _ = load("instructor", samples.twin_ring())
     var console = Reader()
-    (study, _) = console.begin(sweep())
+    (study, _) = console.begin_sweep(sweep())
     expect send("b", stop(study)) == unknown_study
     expect console.until_notice() is [.., :verdict(end)]
       and (end.checked, end.stopped) == (1000, none)
@@ -1077,12 +1005,12 @@ test "a stopped sweep can't be stopped again, and isn't superseded" with scenari
   with_server(() => {
     _ = load("instructor", samples.twin_ring())
     var console = Reader()
-    (study, _) = console.begin(sweep())
+    (study, _) = console.begin_sweep(sweep())
     console.send("{stop(study)}\n{stop(study)}")
     expect console.until_notice() is [.., :verdict(end)] and end.stopped == true
     expect console.until_notice() is [:error(error)] and error.code is :unknown_study
     _ = load("instructor", triangle())
-    Net.shutdown(console.socket)
+    console.close_sending_side()
     expect console.rest().is_empty()
   })
 }
@@ -1126,11 +1054,11 @@ test "only a running sweep can be stopped" with scenarios {
     expect answer_to(what_if("dam-town")).study == 2
     for study in -1..=3 { expect send("a", stop(study)) == unknown_study }
 
-    _ = load("a", congested_ring())
-    start = start_long_sweep("a")
+    var console = start_unread_sweep()
     _ = load("b", triangle())
-    expect messages(start + receive("a")).last() is some(:superseded(notice)) and notice.study == 3
-    expect send("a", stop(3)) == unknown_study
+    expect messages(console.receive()).last() is some(:superseded(notice)) and notice.study == 3
+    console.send(stop(3))
+    expect console.receive() == unknown_study
   })
 }
 
@@ -1145,10 +1073,9 @@ test "a stop needs a whole number, and has no other fields" with scenarios {
 
 test "a study's number goes by its exact value, however it's spelled" with scenarios {
   with_server(() => {
-    _ = load("a", congested_ring())
-    start = start_long_sweep("a")
-    text = start + send("a", stop(each("1.0", "1e0", "10e-1", "0.1E+1")))
-    expect messages(text).last() is some(:verdict(end)) and end.stopped == true
+    var console = start_unread_sweep()
+    console.send(stop(each("1.0", "1e0", "10e-1", "0.1E+1")))
+    expect messages(console.receive()).last() is some(:verdict(end)) and end.stopped == true
 
     long = "9".repeat(1_000_000)
     for whole in ["-0", "18446744073709551617", "1.5e30", "-1e400", long, "1e{long}"] {
@@ -1162,14 +1089,6 @@ test "a study's number goes by its exact value, however it's spelled" with scena
 }
 
 // ---- Consoles that close their sending side
-
-// Returns all that a console hears, if it sends just this text, as a pipe into netcat does.
-fn send_and_close(text: Str) -> List<Message> {
-  var console = Reader()
-  console.socket.add(text)
-  Net.shutdown(console.socket)
-  console.rest()
-}
 
 test "a last what-if or sweep needs no newline" with scenarios {
   with_server(() => {
@@ -1214,7 +1133,7 @@ test "every request before a close gets its one reply, however the last one ends
     size = if is_padded { 150_000 } else { 0 }
     requests = batch.map(kind => kind.request(congested_ring()).pad_start(size))
     console.socket.add(requests.join("\n") + ending.text)
-    Net.shutdown(console.socket)
+    console.close_sending_side()
     wait(1s)
     heard = console.rest()
     expect requests_answered(heard) == (if is_behind { [RequestKind.sweep] + batch } else { batch })
@@ -1295,24 +1214,6 @@ test "a console that stops its sweep may take an hour to read the verdict, and n
   })
 }
 
-// In a room with one seat, a newcomer can tell whether the server has let a console go.
-fn has_free_seat() -> Bool {
-  reply = send("newcomer", stop(0))
-  scenarios.close("newcomer")
-  reply == unknown_study
-}
-
-// Each result is about 6 KB.
-fn start_unread_sweep(lines: Size, is_half_closed: Bool) -> Reader {
-  network = congested_ring()
-  var console = Reader()
-  _ = console.results_before_reply(snapshot(network))
-  console.send(sweep(network.lines[..lines].map(line => line.name)))
-  if is_half_closed { Net.shutdown(console.socket) }
-  wait(1s)
-  console
-}
-
 // Of what a scene's console hasn't read, its own system holds this much, and the server's the rest.
 const receive_buffer_size = 32 << 10
 
@@ -1338,7 +1239,7 @@ test "a console that's seen to read every hour is kept until it has been handed 
       _ = Net.read_some(console.socket, edit received, kilobytes << 10)
     }
 
-    Net.shutdown(console.socket)
+    console.close_sending_side()
     while console.socket.next() is some(more) { received.extend(more) }
     story = received.utf8_lossy().trim().trim_suffix(`{"type":"closing","reason":"idle"}`)
     heard = messages(story)
@@ -1352,7 +1253,7 @@ test "a console that's seen to read every hour is kept until it has been handed 
 test "however little it's behind, a console that reads nothing is dropped after an hour"
     with scenarios {
   with_server(seats: 1, () => {
-    var console = start_unread_sweep(each(8, 100), each(true, false))
+    var console = start_unread_sweep(each(8, 100), is_half_closed: each(true, false))
     wait(59m)
     expect not has_free_seat()
     wait(2m)
@@ -1363,7 +1264,7 @@ test "however little it's behind, a console that reads nothing is dropped after 
 
 test "a console's idle hour begins only once it has caught up" with scenarios {
   with_server(() => {
-    var console = start_unread_sweep(each(8, 100), is_half_closed: false)
+    var console = start_unread_sweep(each(8, 100))
     console.send(each("", what_if("0-1"), stop(0)))
     wait(50m)
     var heard = List<Message>()
@@ -1384,7 +1285,7 @@ test "a request that arrives in two parts isn't timed out while its console is b
     wait(1s)
     console.send(request[10..].pad_end(each(0, 500_000)))
     wait(50m)
-    Net.shutdown(console.socket)
+    console.close_sending_side()
     heard = console.rest()
     expect requests_answered(heard) == [:sweep, :what_if] and heard.last() is some(:verdict(_))
   })
@@ -1392,7 +1293,7 @@ test "a request that arrives in two parts isn't timed out while its console is b
 
 test "a console that's catching up on a finished sweep is told of a shutdown" with scenarios {
   with_server(() => {
-    var console = start_unread_sweep(8, is_half_closed: false), heard = List<Message>()
+    var console = start_unread_sweep(8), heard = List<Message>()
     tasks.all(() => {
       _ = tasks.sleep(500ms)
       heard = console.rest()
@@ -1405,7 +1306,7 @@ test "a console that's catching up on a finished sweep is told of a shutdown" wi
 test "a console that has stopped reading holds up no other's sweep, and no shutdown"
     with scenarios {
   with_server(() => {
-    console = start_unread_sweep(each(8, 100), each(true, false))
+    console = start_unread_sweep(each(8, 100), is_half_closed: each(true, false))
     wait(30m)
     expect send_and_close(sweep()) is [.., :verdict(end)] and end.checked == 100
     since = checkpoint()
@@ -1494,15 +1395,15 @@ test "whatever a console was doing, its seat is free within five seconds of its 
   set_time_limit(120s)
   with_server(seats: 1, pace: :slow, () => {
     var console = Reader(), can_send = true, received = List<u8>()
-    _ = console.results_before_reply(snapshot(valley()))
+    console.send_and_skip_reply(snapshot(valley()))
     for move in moves {
       match move {
-        :sweep if can_send => _ = console.results_before_reply(sweep())
-        :ask if can_send => _ = console.results_before_reply(what_if("dam-town"))
-        :load if can_send => _ = console.results_before_reply(snapshot(valley()))
+        :sweep if can_send => console.send_and_skip_reply(sweep())
+        :ask if can_send => console.send_and_skip_reply(what_if("dam-town"))
+        :load if can_send => console.send_and_skip_reply(snapshot(valley()))
         :listen(tenths) => wait(100ms * Int(tenths))
         else => {
-          Net.shutdown(console.socket)
+          console.close_sending_side()
           can_send = false
         }
       }
@@ -1521,8 +1422,8 @@ test "a console that closes during its what-if is gone five seconds after the an
   with_server(seats: 1, pace: :slow, () => {
     var console = Reader()
     for _ in 0..2 {
-      _ = console.results_before_reply(snapshot(valley()))
-      _ = console.results_before_reply(sweep())
+      console.send_and_skip_reply(snapshot(valley()))
+      console.send_and_skip_reply(sweep())
     }
 
     console.send(what_if("dam-town"))
@@ -1537,7 +1438,7 @@ test "a console that closes during its what-if is gone five seconds after the an
 
 test "a console that closes while it's behind is gone within five seconds" with scenarios {
   with_server(seats: 1, () => {
-    console = start_unread_sweep(each(8, 100), each(true, false))
+    console = start_unread_sweep(each(8, 100), is_half_closed: each(true, false))
     wait(5m)
     Net.close(console.socket)
     wait(5s)
@@ -1552,7 +1453,7 @@ test "a console that waits long for each result after closing its sending side g
     var received = List<u8>()
     console = Reader()
     console.send(sweep())
-    Net.shutdown(console.socket)
+    console.close_sending_side()
     while console.socket.next() is some(more) { received.extend(more) }
     expect received.ends_with("}\n")
     expect messages(received.utf8_lossy())
@@ -1565,7 +1466,7 @@ test "a console that's hearing its sweep out is told of a shutdown" with scenari
     _ = load("instructor", valley())
     var console = Reader()
     console.send(sweep())
-    Net.shutdown(console.socket)
+    console.close_sending_side()
     wait(15m)
     send_sigterm()
     expect console.rest() is [:started(_), :checked(_), :closing(closing)]
@@ -1582,7 +1483,7 @@ test "whatever a console is waiting for, a shutdown ends with a notice and no ve
     wait(1s)
     console.socket.add(each("", "{sweep()}\n", "{what_if("dam-town")}\n"))
     is_half_closed = each(true, false)
-    if is_half_closed { Net.shutdown(console.socket) }
+    if is_half_closed { console.close_sending_side() }
     wait(each(1s, 15m, 25m), jumps: 10)
     if not is_half_closed { console.socket.add(each("", `{"type":`)) }
     send_sigterm()
@@ -1598,11 +1499,10 @@ test "a shutdown lets a slow reader have the results on their way, and then the 
     _ = load("instructor", congested_ring(300))
     var console = Reader(), last: Message? = none
     console.send(sweep())
-    if each(true, false) { Net.shutdown(console.socket) }
+    if each(true, false) { console.close_sending_side() }
     wait(1s)
     tasks.all(() => {
-      // A reset ends the reading, as a close does.
-      while (console.next() catch _ { none }) is some(message) {
+      while console.next_unless_reset() is some(message) {
         last = message
         _ = tasks.sleep(50ms)
       }

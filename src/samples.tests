@@ -73,6 +73,15 @@ pub fn twin_ring() -> Description {
   }
 }
 
+// A ring whose every failure overloads nearly every line, so that its results fill a connection.
+pub fn congested_ring(size: Size = 100) -> Description {
+  Description {
+    slack: "0",
+    stations: List.filled_by(size, i => Station { name: "{i}", demand_mw: 10 }),
+    lines: List.filled_by(size, i => line("{i}-{(i + 1) % size}", 1.0, 1)),
+  }
+}
+
 // Each line runs from the dam to the station that its name begins with, as "town-2" does.
 pub fn spokes(demands: [(Str, Power)], limits: [(Str, Power)]) -> Description {
   Description {
