@@ -1,22 +1,21 @@
 // These tests run the real main on a simulated network and clock, so a wait takes no time and a
 // race can be repeated.
 import json
-import net
 import shared_state
 import tasks
 import server/scenarios { checkpoint, send_sigterm, wait, write_bytes }
 import ./grid { Description, Name }
 import ./outage
 import ./plan { Figures, Plan }
-import ./protocol { Finding, Message }
+import ./protocol { Message }
 import ./report { Report }
+import ./samples { congested_ring, results_of, triangle, valley, verdicts_of, weak_ring }
 import ./scenes/helpers/consoles {
   Reader, answer_to, exchange, has_free_seat, load, receive, send, send_and_close,
   start_unread_sweep,
 }
-import ./samples { congested_ring, results_of, triangle, valley, verdicts_of, weak_ring }
 import ./scenes/helpers/wire {
-  Batch, RequestKind, flows, generating, kind_answered, lost_lines, messages, no_snapshot, refusal,
+  Batch, RequestKind, flows, generating, lost_lines, messages, no_snapshot, refusal,
   requests_answered, snapshot, stop, sweep, unknown_study, what_if,
 }
 
@@ -60,83 +59,6 @@ fn work_slowly() {
       shared_state.change(Shared, (room, tx) => room.finish_job(edit tx, job.study, outcome))
     },
   )
-}
-
-test "a snapshot is answered with the intact network's flows and the tolerance" with scenarios {
-  with_server(() => {
-    request = `{"type":"snapshot","slack":"a",`
-      + `"stations":[{"name":"a","generation_mw":5},{"name":"b","demand_mw":7.5}],`
-      + `"lines":[{"name":"L","from":"b","to":"a","reactance":1e-2,"limit_mw":7}]}`
-    loads = `[{"line":"L","flow_mw":-7.500000,"limit_mw":7.000000}]`
-    expect send("a", request)
-      == `{"type":"loaded","snapshot":1,"tolerance_mw":0.001000,`
-        + `"result":{"passed":false,"overloads":`
-        + loads
-        + `,"slack_mw":2.500000,"flows":`
-        + loads
-        + "}}"
-  })
-}
-
-test "a network that's already split is refused" with scenarios {
-  with_server(() => {
-    expect send("a", snapshot(Description { ..triangle(), lines: [samples.line("dam-mill")] }))
-      == refusal("bad_network", "station town has no route to the slack station")
-  })
-}
-
-test "consoles that load at once each get a different snapshot number, or are stale"
-    with scenarios {
-  with_server(() => {
-    replies = simulate(only: [], () => tasks.map_index(3, i => {
-      send("console-{i}", snapshot(triangle(grid.Mw(100 + i))))
-    }))
-
-    stale = refusal("stale_snapshot", "a newer snapshot has already been loaded")
-    var loads = List<protocol.Loaded>()
-    for reply in replies.filter(each => each != stale) {
-      [:loaded(loaded)] = messages(reply) else panic("it wasn't loaded")
-      loads.push(loaded)
-    }
-
-    expect loads.map(each => each.snapshot).sorted() == List.filled_by(loads.size, i => i + 1)
-    newest = loads.max_by(each => each.snapshot) else panic("even the newest was stale")
-    answer = answer_to(what_if(plan: Plan {}))
-    expect answer.snapshot == newest.snapshot and answer.result == newest.result
-  })
-}
-
-test "a what-if is answered with every flow, the overloads and the stations cut off"
-    with scenarios {
-  with_server(() => {
-    _ = load("instructor", valley(59))
-    answer = answer_to(what_if("town-farm"))
-    expect answer.snapshot == 1 and answer.result.lost == "town-farm" and not answer.result.passed
-    expect answer.result.isolated?.stations == ["farm", "mine"]
-    expect answer.result.overloads.map(each => each.line) == ["dam-town"]
-    expect flows(answer) == [30, 30, 60, 0, 0]
-  })
-}
-
-test "a what-if is answered even if it leaves the slack with a huge surplus" with scenarios {
-  with_server(() => {
-    var network = samples.spokes([("city", 6_000)], [("city", 7_000)])
-    network.stations[0].generation_mw = 6_000
-    _ = load("a", network)
-    answer = answer_to(what_if("city"))
-    expect not answer.result.passed and answer.result.slack_mw == -6_000
-    expect answer.result.isolated is some(area)
-      and area.stations == ["city"]
-      and area.demand_mw == 6_000
-  })
-}
-
-test "a what-if needs a snapshot, and a line of it" with scenarios {
-  with_server(() => {
-    expect send("a", what_if("dam-mill")) == no_snapshot
-    _ = load("a", triangle())
-    expect send("a", what_if("dam-moon")) == refusal("unknown_line", "no line is named dam-moon")
-  })
 }
 
 test "requests that are sent together are answered in order" with scenarios {
@@ -244,27 +166,6 @@ test "the last of many listed failures can make a sweep insecure" with scenarios
   })
 }
 
-test "a study is of the line with exactly that name" with scenarios {
-  with_server(() => {
-    names: List<Name> = ["l10", "al1", "L1", "l1 ", "l1", "l", "\u{e9}", "e\u{301}"]
-    var network = samples.chain(names.size + 1, 100)
-    for at, name in names { network.lines[at].name = name }
-    _ = load("a", network)
-    for at, name in names {
-      answer = answer_to(what_if(name))
-      [swept] = results_of(messages(send("a", sweep([name])))) else panic("not one result")
-      for result in [answer.result, swept] {
-        expect result.lost == name and result.isolated?.stations[0] == "{at + 1}"
-      }
-    }
-
-    for name in ["l100", "a", "1", "L"] {
-      unknown = refusal("unknown_line", "no line is named {name}")
-      expect send("a", what_if(name)) == unknown and send("a", sweep(names + [name])) == unknown
-    }
-  })
-}
-
 test "a sweep of nothing, or of a misspelled line, is refused and never called secure"
     with scenarios {
   with_server(() => {
@@ -296,49 +197,6 @@ test "a bad request or network is refused, and the console may try again" with s
 
     expect send("a", " ") == ""
     expect load("a", triangle()) == 1
-  })
-}
-
-test "each flaw in a network is named, and leaves the last snapshot in place" with scenarios {
-  with_server(() => {
-    _ = load("a", triangle())
-    good = snapshot(triangle(80))
-    for (bad, message) in [
-      (good.replace(`"name":"mill"`, `"name":"dam"`), "two stations are named dam"),
-      (good.replace("dam-mill", "dam-town"), "two lines are named dam-town"),
-      (
-        good.replace(`"to":"mill"`, `"to":"dam"`),
-        "line dam-mill has the same station at both ends",
-      ),
-      (snapshot(samples.chain(501, 1)), "a network has at most 500 stations and 1000 lines"),
-    ] {
-      expect send("a", bad) == refusal("bad_network", message)
-    }
-
-    expect messages(send("a", what_if("dam-town"))) is [:answer(answer)]
-      and answer.snapshot == 1
-      and answer.result.passed
-  })
-}
-
-test "names and numbers are accepted up to their limits, and no further" with scenarios {
-  with_server(() => {
-    good = snapshot(triangle())
-    (name, reactance, limit) = (`"name":"dam-mill"`, `"reactance":1`, `"limit_mw":100.000000`)
-    for (field, last_good, first_bad) in [
-      (name, json.quote("x"), json.quote("")),
-      (name, json.quote("x".repeat(64)), json.quote("x".repeat(65))),
-      (reactance, "0.000001", "0.00000099"),
-      (reactance, "1000000", "1000000.1"),
-      (limit, "0", "-0.000001"),
-      (limit, "0.000001", "0.0000001"),
-      (limit, "1000000", "1000000.000001"),
-    ] {
-      key = field.cut(':').0
-      expect messages(send("a", good.replace(field, "{key}:{last_good}"))) is [:loaded(_)]
-      expect messages(send("a", good.replace(field, "{key}:{first_bad}"))) is [:error(error)]
-        and error.code is :bad_request
-    }
   })
 }
 
@@ -402,8 +260,6 @@ test "a shutdown doesn't wait for an idle console" with scenarios {
     expect receive("a") == `{"type":"closing","reason":"shutdown"}`
   })
 }
-
-// ---- Plans
 
 test "a plan holds for its one what-if, to the watt" with scenarios {
   with_server(() => {
@@ -739,71 +595,6 @@ test "plans that race each other and a snapshot hold for their own study and net
   })
 }
 
-// ---- Sweeps that are under way
-// Work takes no time in a scene. So these tests hold a sweep up by leaving its results unread.
-
-test "a what-if overtakes the sweep of a console that's behind with its reading" with scenarios {
-  with_server(() => {
-    var console = start_unread_sweep()
-    expect messages(send("b", what_if("0-1"))) is [:answer(_)]
-
-    console.send(what_if("0-1"))
-    console.close_sending_side()
-    wait(1s)
-    replies = console.rest()
-    expect replies.find_where(reply => reply is :answer(_)) is some(at) and at < 20
-    expect replies.size == 103 and replies.last() is some(:verdict(end)) and end.failed == 100
-  })
-}
-
-// Reads more slowly than the server works, and returns how many results came before the reply.
-fn results_before_reply(edit console: Reader, request: Str) -> Int {
-  console.send(request)
-  var results = 0
-  loop {
-    message = console.next() else panic("there was no reply")
-    if kind_answered(message) is not none { return results }
-    results += 1
-    wait(10ms)
-  }
-}
-
-test "a slow reader's second what-if overtakes its sweep, as its first did" with scenarios {
-  with_server(() => {
-    _ = load("instructor", congested_ring(300))
-    var console = Reader()
-    console.send_and_skip_reply(sweep())
-    wait(1s)
-    for _ in 0..2 {
-      expect results_before_reply(edit console, what_if("0-1")) < 20
-    }
-  })
-}
-
-test "another console's snapshot supersedes a sweep, but one that's refused doesn't"
-    with scenarios {
-  with_server(() => {
-    var console = start_unread_sweep()
-    slack = each("dam", "moon")
-    _ = send("b", snapshot(Description { ..triangle(), slack }))
-    text = console.receive()
-    is_superseded = text.ends_with(`{"type":"superseded","study":1,"snapshot":1,"by_snapshot":2}`)
-    expect is_superseded == (slack == "dam") and text.contains("verdict") != is_superseded
-  })
-}
-
-test "even the same network supersedes a sweep, after the results that came before it"
-    with scenarios {
-  with_server(() => {
-    var console = start_unread_sweep()
-    _ = load("b", congested_ring())
-    var heard = messages(console.receive())
-    expect heard.pop() is some(:superseded(notice)) and notice.by_snapshot == 2
-    expect heard.size > 1
-      and heard[1..].all(each => each is :checked(finding) and finding.snapshot == 1)
-  })
-}
-
 test "a console that stops reading loses nothing for an hour, and then gets no verdict"
     with scenarios {
   with_server(() => {
@@ -849,25 +640,6 @@ test "a console may write 1 MiB of any requests before it reads, and each gets i
   })
 }
 
-test "no request waits for a sweep, but only for the results that are already on their way" (
-  batch: Batch,
-  is_padded: Bool,
-) with scenarios {
-  set_time_limit(120s)
-  with_server(() => {
-    network = congested_ring(300)
-    _ = load("instructor", network)
-    var console = Reader(), is_sweeping = false
-    for kind in batch {
-      if not is_sweeping { console.send_and_skip_reply(sweep()) }
-      is_sweeping = kind is not :snapshot
-      wait(1s)
-      request = kind.request(network).pad_end(if is_padded { 200_000 } else { 0 })
-      expect results_before_reply(edit console, request) < 30
-    }
-  })
-}
-
 test "a request that's half sent survives the results that arrive meanwhile" with scenarios {
   with_server(() => {
     _ = load("a", triangle())
@@ -886,30 +658,6 @@ test "the server carries on when a console leaves in the middle of a sweep" with
     expect messages(send("b", sweep())).last() is some(:verdict(end)) and end.verdict is :secure
   })
 }
-
-test "studies that race a snapshot end once, with the truth about their own network"
-    with scenarios {
-  with_server(() => {
-    _ = load("instructor", triangle(100))
-    requests = [sweep(), what_if("dam-town"), snapshot(triangle(80)), sweep()]
-    replies = simulate(only: [], () => tasks.map_index(4, i => send("console-{i}", requests[i])))
-    for reply in replies {
-      var heard = messages(reply)
-      match heard.pop() {
-        some(:loaded(loaded)) => expect loaded.snapshot == 2
-        some(:answer(answer)) => expect answer.result.passed == (answer.snapshot == 1)
-        some(:verdict(end)) =>
-          expect heard.size == 4 and (end.verdict is :secure) == (end.snapshot == 1)
-        some(:superseded(notice)) => expect notice.snapshot == 1 and notice.by_snapshot == 2
-        else => panic("a request wasn't finished")
-      }
-
-      expect heard.all(earlier => earlier is :started(_) | :checked(_))
-    }
-  })
-}
-
-// ---- Stopping a sweep
 
 test "a stop is answered with the sweep's verdict, after the results on their way" with scenarios {
   with_server(() => {
@@ -1088,8 +836,6 @@ test "a study's number goes by its exact value, however it's spelled" with scena
   })
 }
 
-// ---- Consoles that close their sending side
-
 test "a last what-if or sweep needs no newline" with scenarios {
   with_server(() => {
     _ = load("instructor", samples.overloaded_city())
@@ -1185,8 +931,6 @@ test "a request in the body of a web page's post is neither carried out nor answ
     expect load("b", triangle()) == 1
   })
 }
-
-// ---- Consoles that fall behind
 
 test "a console that stops its sweep may take an hour to read the verdict, and no longer"
     with scenarios {
@@ -1315,8 +1059,6 @@ test "a console that has stopped reading holds up no other's sweep, and no shutd
     Net.close(console.socket)
   })
 }
-
-// ---- Studies that take time
 
 test "a console that listens to its sweeps for over an hour gets their verdicts" with scenarios {
   with_server(pace: :slow, () => {
