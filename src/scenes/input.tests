@@ -71,6 +71,33 @@ test "a bad request or network is refused, and the console may try again" with s
   })
 }
 
+test "JSON that isn't a request is refused, and a line may end in a carriage return"
+    with scenarios {
+  with_server(() => {
+    _ = load("a", samples.pair())
+    for bad in ["[]", "7", "null", `{}`, `{"type":"what_if","line":"east","line":"west"}`] {
+      expect messages(send("a", bad)) is [:error(error)] and error.code is :bad_request
+    }
+
+    answer = answer_to(what_if("east") + "\r")
+    expect answer.study == 1 and flows(answer.result) == [0, 90]
+  })
+}
+
+test "a name's limit counts bytes, and it may have any character in it" with scenarios {
+  with_server(() => {
+    request = snapshot(samples.pair())
+    longest = "\u{e9}".repeat(32)
+    expect messages(send("a", request.replace("east", longest))) is [:loaded(_)]
+    expect messages(send("a", request.replace("east", longest + "x"))) is [:error(error)]
+      and error.code is :bad_request
+
+    expect messages(send("a", request.replace("east", `a\"b\nc`))) is [:loaded(_)]
+    answer = answer_to(what_if("a\"b\nc"))
+    expect answer.result.lost == "a\"b\nc" and flows(answer.result) == [0, 90]
+  })
+}
+
 test "a null line is refused, but a null plan or list of lines counts as left out" with scenarios {
   with_server(() => {
     _ = load("a", samples.pair())
@@ -79,9 +106,9 @@ test "a null line is refused, but a null plan or list of lines counts as left ou
     }
 
     intact = answer_to(`{"type":"what_if","plan":{}}`)
-    expect intact.result.passed and intact.result.lost is none and flows(intact) == [45, 45]
+    expect intact.result.passed and intact.result.lost is none and flows(intact.result) == [45, 45]
     loss = answer_to(`{"type":"what_if","line":"east","plan":null}`)
-    expect not loss.result.passed and loss.planned is none and flows(loss) == [0, 90]
+    expect not loss.result.passed and loss.planned is none and flows(loss.result) == [0, 90]
     expect messages(send("a", `{"type":"sweep","lines":null}`)) is [:started(started), ..]
       and started.listed == 2
   })

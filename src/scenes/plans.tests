@@ -18,11 +18,11 @@ test "a plan holds for its one what-if, to the watt" with scenarios {
   with_server(() => {
     _ = load("a", weak_ring())
     cured = answer_to(what_if("dam-town", generating("town", 46)))
-    expect cured.result.passed and flows(cured)[1] == 50 and cured.result.slack_mw == -46
+    expect cured.result.passed and flows(cured.result)[1] == 50 and cured.result.slack_mw == -46
     short = answer_to(what_if("dam-town", generating("town", 45.999999)))
-    expect not short.result.passed and flows(short)[1] == 50.000001
+    expect not short.result.passed and flows(short.result)[1] == 50.000001
     real = answer_to(what_if("dam-town"))
-    expect flows(real)[1] == 96 and real.result.slack_mw == 0
+    expect flows(real.result)[1] == 96 and real.result.slack_mw == 0
     expect [cured, short, real].map(each => (each.snapshot, each.planned))
       == [(1, true), (1, true), (1, none)]
     expect not send("a", what_if("dam-town")).contains("planned")
@@ -41,7 +41,9 @@ test "a what-if with a plan needs no line, and shows an open one in its place at
         + `{"line":"town-farm","flow_mw":6.000000,"limit_mw":10.000000}]}}`
 
     empty = answer_to(`{"type":"what_if","plan":{}}`)
-    expect empty.planned == true and empty.result.lost is none and flows(empty) == [32, 32, 64, 6]
+    expect empty.planned == true
+      and empty.result.lost is none
+      and flows(empty.result) == [32, 32, 64, 6]
     expect send("a", `{"type":"what_if"}`) == refusal("bad_request", `"line": is needed`)
   })
 }
@@ -96,7 +98,7 @@ test "a plan that overloads the intact network is insecure, though the listed fa
   with_server(() => {
     _ = load("a", weak_ring())
     plan = generating("mill", 90)
-    expect flows(answer_to(what_if(plan: plan)))[1] == 62
+    expect flows(answer_to(what_if(plan: plan)).result)[1] == 62
     [:started(_), :checked(finding), :verdict(end)] =
       messages(send("a", sweep(["mill-town"], plan))) else panic("wrong replies")
     expect finding.result.passed
@@ -142,6 +144,24 @@ test "a bad plan is refused, and starts no study" with scenarios {
       refusal("unknown_line", "no line is named dam-moon"),
     )
     expect answer_to(what_if("mill-town")).study == 1
+  })
+}
+
+test "a plan with several flaws is refused for its open lines before its stations" with scenarios {
+  with_server(() => {
+    _ = load("a", samples.pair())
+    stations: List<Figures> = [Figures { name: "port" }]
+    expect send("a", what_if("east", Plan { stations, open: ["east", "west", "north"] }))
+      == refusal("unknown_line", "no line is named north")
+    expect send("a", what_if("east", Plan { stations, open: ["east", "west"] }))
+      == refusal("bad_plan", "line east can't be lost, since the plan opens it")
+    expect messages(send("a", what_if("north", Plan { stations, open: ["east", "west"] })))
+        is [:error(error)]
+      and error.code is :plan_splits
+      and error.stations == ["town"]
+    expect send("a", what_if("north", Plan { stations }))
+      == refusal("bad_plan", "no station is named port")
+    expect answer_to(what_if("east")).study == 1
   })
 }
 

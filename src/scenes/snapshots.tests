@@ -2,13 +2,13 @@
 import json
 import tasks
 import server/scenarios
-import /src/grid { Description }
+import /src/grid { Description, Station }
 import /src/main { with_server }
 import /src/plan { Plan }
 import /src/protocol
 import /src/samples { congested_ring, triangle }
 import ./helpers/consoles { answer_to, load, send, start_unread_sweep }
-import ./helpers/wire { messages, refusal, snapshot, sweep, what_if }
+import ./helpers/wire { generating, messages, refusal, snapshot, sweep, what_if }
 
 // ---- Loading
 
@@ -25,6 +25,18 @@ test "a snapshot is answered with the intact network's flows and the tolerance" 
         + `,"slack_mw":2.500000,"flows":`
         + loads
         + "}}"
+  })
+}
+
+test "a lone station is a network, which can be planned for but not swept" with scenarios {
+  with_server(() => {
+    dam = Station { name: "dam", generation_mw: 7, demand_mw: 10 }
+    expect send("a", snapshot(Description { slack: "dam", stations: [dam], lines: [] }))
+      == `{"type":"loaded","snapshot":1,"tolerance_mw":0.001000,`
+        + `"result":{"passed":true,"overloads":[],"slack_mw":3.000000,"flows":[]}}`
+    expect send("a", sweep()) == refusal("empty_sweep", "a sweep needs at least one line")
+    answer = answer_to(what_if(plan: generating("dam", 12)))
+    expect answer.result.passed and answer.result.slack_mw == -2
   })
 }
 

@@ -1,11 +1,12 @@
 // Sweeps with no plan: their lists, their order and their verdicts.
 import json
 import server/scenarios
-import /src/grid { Name }
+import /src/grid { Description, LineDescription, Name, Station }
 import /src/main { with_server }
+import /src/report
 import /src/samples { results_of, triangle, valley }
 import ./helpers/consoles { load, send }
-import ./helpers/wire { lost_lines, messages, no_snapshot, refusal, sweep }
+import ./helpers/wire { flows, lost_lines, messages, no_snapshot, refusal, snapshot, sweep }
 
 test "a sweep streams its results, worst first, and ends with a verdict" with scenarios {
   with_server(() => {
@@ -25,6 +26,42 @@ test "a sweep streams its results, worst first, and ends with a verdict" with sc
     expect json.encode(replies[6])
       == `{"type":"verdict","study":1,"snapshot":1,`
         + `"verdict":"insecure","checked":5,"failed":3,"intact_passed":true}`
+  })
+}
+
+test "every split fails and comes first, even one that cuts off no demand" with scenarios {
+  with_server(() => {
+    network = Description {
+      slack: "dam",
+      stations: [
+        Station { name: "dam" },
+        Station { name: "town", demand_mw: 90 },
+        Station { name: "farm", generation_mw: 5, demand_mw: 5 },
+        Station { name: "wind", generation_mw: 30 },
+      ],
+      lines: [
+        LineDescription { name: "east", from: "dam", to: "town", reactance: 0.1, limit_mw: 40 },
+        LineDescription { name: "west", from: "dam", to: "town", reactance: 0.1, limit_mw: 40 },
+        LineDescription { name: "farm", from: "town", to: "farm", reactance: 0.1, limit_mw: 10 },
+        LineDescription { name: "wind", from: "town", to: "wind", reactance: 0.1, limit_mw: 30 },
+      ],
+    }
+
+    [:loaded(loaded)] = messages(send("a", snapshot(network))) else panic("it wasn't loaded")
+    expect loaded.result.passed and flows(loaded.result) == [30, 30, 0, -30]
+
+    replies = messages(send("a", sweep()))
+    results = results_of(replies)
+    expect lost_lines(replies) == ["farm", "wind", "east", "west"]
+    expect results.map(result => result.overloads.map(each => (Text(each.line), each.flow_mw)))
+      == [[], [("east", 45), ("west", 45)], [("west", 60)], [("east", 60)]]
+    expect not results[0].passed and results[0].slack_mw == 60
+    expect results[1].isolated
+      == report.Area { stations: ["wind"], generation_mw: 30, demand_mw: 0 }
+    expect results[1].slack_mw == 90
+    expect replies.last() is some(:verdict(end))
+      and end.verdict is :insecure
+      and (end.checked, end.failed, end.intact_passed) == (4, 4, true)
   })
 }
 

@@ -18,7 +18,7 @@ test "a what-if is answered with every flow, the overloads and the stations cut 
     expect answer.snapshot == 1 and answer.result.lost == "town-farm" and not answer.result.passed
     expect answer.result.isolated?.stations == ["farm", "mine"]
     expect answer.result.overloads.map(each => each.line) == ["dam-town"]
-    expect flows(answer) == [30, 30, 60, 0, 0]
+    expect flows(answer.result) == [30, 30, 60, 0, 0]
   })
 }
 

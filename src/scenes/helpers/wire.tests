@@ -2,7 +2,8 @@
 import json
 import /src/grid { Description, Mw, Name, Power }
 import /src/plan { Figures, Plan }
-import /src/protocol { Finding, Message, Request, SweepRequest, WhatIf }
+import /src/protocol { Message, Request, SweepRequest, WhatIf }
+import /src/report { Report }
 import /src/samples { results_of }
 
 // ---- Requests
@@ -67,6 +68,4 @@ pub fn lost_lines(heard: [Message]) -> List<Text> {
   results_of(heard).map(result => Text(result.lost else panic("no line was lost")))
 }
 
-pub fn flows(answer: Finding) -> List<Mw> {
-  (answer.result.flows else []).map(each => each.flow_mw)
-}
+pub fn flows(result: Report) -> List<Mw> { (result.flows else []).map(each => each.flow_mw) }
