@@ -4,7 +4,7 @@ import tasks
 import ../test/harness { Client, sweep_all, with_server }
 import ../test/networks
 
-// A console that pauses after each of its first messages, and then reads as fast as it can.
+// A console that pauses after each of its first results, and then reads as fast as it can.
 data Reader { sweeps: Int, is_half_closed: Bool, pauses: Int, pause: Duration }
 
 const readers: List<Reader> = [
@@ -21,7 +21,7 @@ fn Reader.hear_everything(self, port: net.Port) {
   if @is_half_closed { client.close_sending_side() }
   for _ in 0..@sweeps { _ = client.receive("started") }
   for _ in 0..@pauses {
-    if not client.socket.next_line(edit client.lines) { panic("the server closed the connection") }
+    client.receive_result()
     _ = tasks.sleep(@pause)
   }
 
@@ -29,7 +29,7 @@ fn Reader.hear_everything(self, port: net.Port) {
     client.receive_with("verdict", `"verdict":"insecure","checked":1000,"failed":1000,`)
   }
 
-  if @pauses + client.results.size != 1000 * @sweeps { panic("results were lost") }
+  if client.results.size != 1000 * @sweeps { panic("results were lost") }
 }
 
 fn main() {

@@ -26,10 +26,10 @@ pub fn with_server<E>(trial: fn(net.Port) fails E) {
   }
 }
 
-pub data Client {
+pub type Client {
   socket: net.Conn,
   lines: streams.LineReader,
-  results: List<Text> = [],
+  pub readonly results: List<Text> = [],  // every `checked` that it has read
   is_half_closed: Bool = false,
 }
 
@@ -40,33 +40,60 @@ pub fn Client.new(port: net.Port) -> Client {
   }
 }
 
-pub fn Client.send(self, request: Str) { @socket.add("{request}\n") }
+pub fn Client.send(self, request: Str) { @send_without_newline("{request}\n") }
+
+pub fn Client.send_without_newline(self, text: Str) { @socket.add(text) }
 
 pub fn Client.close_sending_side(edit self) {
   Net.shutdown(@socket)
   @is_half_closed = true
 }
 
+pub fn Client.close(self) { Net.close(@socket) }
+
 // Returns the next message that isn't one of a sweep's results, which has to be of this type.
 pub fn Client.receive(edit self, kind: Str) -> Text {
-  while @socket.next_line(edit @lines) {
-    received = @lines.line().utf8_lossy()
-    line = received.trim_start()
-    if line != received and not @is_half_closed { panic("an open connection was sent spaces") }
-    if line.starts_with(`{"type":"checked"`) {
-      @results.push(line)
-      continue
-    }
-
-    if json.parse(line).at("type").text() == kind { return line }
-    panic("wanted {kind}, but got {line.first_bytes(200)}")
+  loop {
+    message = @next_message(kind)
+    if is_result(message) { continue }
+    if json.parse(message).at("type").text() == kind { return message }
+    reject(message, kind)
   }
-
-  panic("wanted {kind}, but the server closed the connection")
 }
 
 // Like `receive`, for a message that has to have this text in it.
 pub fn Client.receive_with(edit self, kind: Str, text: Str) {
   message = @receive(kind)
-  if not message.contains(text) { panic("wanted {text}, but got {message.first_bytes(200)}") }
+  if not message.contains(text) { reject(message, text) }
+}
+
+// Reads one message, which has to be one of a sweep's results.
+pub fn Client.receive_result(edit self) {
+  message = @next_message("a result")
+  if not is_result(message) { reject(message, "a result") }
+}
+
+// The server has to close the connection without sending another byte.
+pub fn Client.receive_end(edit self) {
+  if @socket.next_line(edit @lines, allow_unfinished_line: true) {
+    reject(@lines.line().utf8_lossy(), "the end of the connection")
+  }
+}
+
+fn Client.next_message(edit self, wanted: Str) -> Text {
+  if not @socket.next_line(edit @lines) {
+    panic("wanted {wanted}, but the server closed the connection")
+  }
+
+  received = @lines.line().utf8_lossy()
+  message = received.trim_start()
+  if message != received and not @is_half_closed { panic("an open connection was sent spaces") }
+  if is_result(message) { @results.push(message) }
+  message
+}
+
+fn is_result(message: Str) -> Bool { message.starts_with(`{"type":"checked"`) }
+
+fn reject(message: Str, wanted: Str) {
+  panic("wanted {wanted}, but got {message.first_bytes(200)}")
 }

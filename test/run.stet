@@ -53,10 +53,12 @@ fn try_full_room(port: net.Port) {
     for _ in 0..8 { _ = client.receive("superseded") }
   }
 
+  _ = clients[0].receive("loaded")
+
   // Waiting for the server to close each connection leaves it empty for the next check.
   for edit client in clients {
     client.close_sending_side()
-    while client.socket.next_line(edit client.lines) {}
+    client.receive_end()
   }
 }
 
@@ -66,10 +68,7 @@ fn try_whole_sweep(port: net.Port) {
   client.send(sweep_all)
   client.close_sending_side()
   _ = client.receive("started")
-  verdict = client.receive("verdict")
-  if not verdict.contains(`"verdict":"secure","checked":1000,`) {
-    panic("wrong verdict: {verdict}")
-  }
+  client.receive_with("verdict", `"verdict":"secure","checked":1000,`)
 }
 
 // Nothing is left out, mixed up or out of order, at a size that the other tests don't reach.
@@ -85,12 +84,8 @@ fn try_known_flows(port: net.Port) {
   }
 
   client.send(network.sweep_request())
-  if not client.receive("started").contains(`"listed":1000}`) { panic("lines were left out") }
-  verdict = client.receive("verdict")
-  if not verdict.contains(`"verdict":"insecure","checked":1000,"failed":1000,`) {
-    panic("wrong verdict: {verdict}")
-  }
-
+  client.receive_with("started", `"listed":1000}`)
+  client.receive_with("verdict", `"verdict":"insecure","checked":1000,"failed":1000,`)
   network.check_sweep(loaded, client.results)
   try_plans_beside_a_sweep(port, network, client.results)
 }
@@ -106,7 +101,7 @@ fn try_plans_beside_a_sweep(port: net.Port, network: Mesh, alone: [Text]) {
   _ = sweeper.receive("started")
   planned = `{"type":"sweep","plan":{"stations":[{"name":"s7","demand_mw":900}],"open":["l2"]}}`
   planner.send(planned)
-  if not planner.receive("started").contains(`"listed":999}`) { panic("wrong lines were listed") }
+  planner.receive_with("started", `"listed":999}`)
   for _ in 0..20 {
     planner.send(`{"type":"what_if","plan":{"open":["` + mesh.spare + `"]}}`)
     network.check_spare_open(planner.receive("answer"))
@@ -121,12 +116,12 @@ fn try_plans_beside_a_sweep(port: net.Port, network: Mesh, alone: [Text]) {
   // The snapshot is sent once this sweep has given its first result.
   planner.send(planned)
   _ = planner.receive("started")
-  if not planner.socket.next_line(edit planner.lines) { panic("the planned sweep gave no result") }
+  planner.receive_result()
   sweeper.send(network.snapshot_request())
   _ = sweeper.receive("loaded")
   _ = planner.receive("superseded")
   planner.close_sending_side()
-  if planner.socket.next_line(edit planner.lines) { panic("a superseded sweep said more") }
+  planner.receive_end()
 }
 
 // A refusal is ready at once, but it has to wait for the answer to the what-if that came before it.
@@ -204,10 +199,7 @@ fn try_what_ifs_beside_stops(port: net.Port, time_to_load: Duration) {
   ask_promptly(edit asker, time_to_load / 4)
   wanted = `"verdict":"incomplete","checked":0,"failed":0,"intact_passed":true,"stopped":true}`
   for edit planner in planners {
-    for _ in 0..8 {
-      verdict = planner.receive("verdict")
-      if not verdict.ends_with(wanted) { panic("wrong verdict: {verdict}") }
-    }
+    for _ in 0..8 { planner.receive_with("verdict", wanted) }
   }
 }
 
@@ -216,31 +208,31 @@ fn try_what_ifs_beside_stops(port: net.Port, time_to_load: Duration) {
 fn try_stop(port: net.Port) {
   var client = Client(port)
   stop = start_sweep(edit client, sweep_all)
-  if not client.socket.next_line(edit client.lines) { panic("the sweep gave no result") }
+  client.receive_result()
   client.send(stop.pad_end(1 << 20))
   verdict = client.receive("verdict")
-  sent = 1 + client.results.size
+  sent = client.results.size
   if not verdict.contains("\"verdict\":\"incomplete\",\"checked\":{sent},\"failed\":0,") {
     panic("wrong verdict after {sent} results: {verdict}")
   }
 
   client.close_sending_side()
-  if client.socket.next_line(edit client.lines) { panic("a stopped sweep said more") }
+  client.receive_end()
 }
 
 // A last request needs no newline, even at the largest size.
 fn try_last_request(port: net.Port) {
   var client = Client(port)
-  client.socket.add(what_if(0) + "\n" + what_if(1).pad_start(1 << 20))
+  client.send_without_newline(what_if(0) + "\n" + what_if(1).pad_start(1 << 20))
   client.close_sending_side()
   for _ in 0..2 { _ = client.receive("answer") }
-  if client.socket.next_line(edit client.lines) { panic("there were more replies than requests") }
+  client.receive_end()
 }
 
 fn try_long_request(port: net.Port) {
   var client = Client(port)
   client.send(sweep_all.pad_end((1 << 20) + 1))
-  if not client.receive("closing").contains("too_long") { panic("wrong reason for closing") }
+  client.receive_with("closing", "too_long")
 }
 
 fn main() {

@@ -22,7 +22,7 @@ fn try_newcomers_after_leavers(port: net.Port, sweeps_each: Int) {
     for _ in 0..sweeps_each { _ = leaver.receive("started") }
   }
 
-  for leaver in leavers { Net.close(leaver.socket) }
+  for leaver in leavers { leaver.close() }
   _ = tasks.sleep(5s)
 
   var newcomers = List.filled_by(99, _ => Client(port))
@@ -37,16 +37,14 @@ fn try_hearing_out(edit client: Client) {
   client.receive_with("verdict", `"verdict":"secure","checked":1000,`)
   if client.results.size != 1000 { panic("results were lost") }
   for line in client.results { _ = json.parse(line) }
-  if client.socket.next_line(edit client.lines, allow_unfinished_line: true) {
-    panic("something followed the verdict")
-  }
+  client.receive_end()
 }
 
 fn main() {
   with_server(port => {
     stayer = load_mesh(port, is_hard: false)
     try_newcomers_after_leavers(port, sweeps_each: 8)
-    Net.close(stayer.socket)
+    stayer.close()
   })
 
   with_server(port => {
