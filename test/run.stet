@@ -3,33 +3,8 @@
 import json
 import net
 import ./harness { Client, sweep_all, with_server }
-import ./mesh { Mesh }
-
-fn long_name(number: Int) -> Text { number.zero_pad(64) }
-
-// Two rings that visit 500 stations in different orders, so that every station is near every other.
-fn largest_snapshot(is_extreme: Bool = false) -> Text {
-  stations = List.filled_by(500, i => `{"name":"` + long_name(i) + `","demand_mw":1000}`)
-  lines = List.filled_by(1000, i => {
-    to = if i < 500 { i + 1 } else { 37 * i + 11 }
-    reactance = if not is_extreme { F64(1 + i % 7) } else if i < 499 { 1e-6 } else { 1e6 }
-    json.object()
-      .put("name", long_name(i))
-      .put("from", long_name(i % 500))
-      .put("to", long_name(to % 500))
-      .put("reactance", reactance)
-      .put("limit_mw", 1_000_000)
-      .finish()
-  })
-
-  `{"type":"snapshot","slack":"`
-    + long_name(0)
-    + `","stations":[`
-    + stations.join(",")
-    + `],"lines":[`
-    + lines.join(",")
-    + "]}"
-}
+import ./known_flows { KnownNetwork, spare }
+import ./networks { long_name }
 
 fn what_if(line: Int) -> Text {
   json.object().put("type", "what_if").put("line", long_name(line)).finish()
@@ -38,7 +13,7 @@ fn what_if(line: Int) -> Text {
 // Each of 100 consoles starts all the sweeps that it may, and still gets an answer ahead of them.
 fn try_full_room(port: net.Port) {
   var clients = List.filled_by(100, _ => Client(port))
-  clients[0].send(largest_snapshot().pad_end(1 << 20))
+  clients[0].send(networks.largest().pad_end(1 << 20))
   _ = clients[0].receive("loaded")
   for edit client in clients {
     for _ in 0..8 { client.send(sweep_all) }
@@ -48,7 +23,7 @@ fn try_full_room(port: net.Port) {
   for at, client in clients { client.send(what_if(at)) }
   for edit client in clients { _ = client.receive("answer") }
 
-  clients[0].send(largest_snapshot())
+  clients[0].send(networks.largest())
   for edit client in clients {
     for _ in 0..8 { _ = client.receive("superseded") }
   }
@@ -73,12 +48,12 @@ fn try_whole_sweep(port: net.Port) {
 
 // Nothing is left out, mixed up or out of order, at a size that the other tests don't reach.
 fn try_known_flows(port: net.Port) {
-  network = Mesh()
+  network = KnownNetwork()
   var client = Client(port)
   client.send(network.snapshot_request())
   loaded = client.receive("loaded")
   network.check_flows(loaded, none)
-  for line in [mesh.spare, "l10", "l100", "l1000"] {
+  for line in [spare, "l10", "l100", "l1000"] {
     client.send(json.object().put("type", "what_if").put("line", line).finish())
     network.check_flows(client.receive("answer"), line)
   }
@@ -95,7 +70,7 @@ fn without_labels(results: [Text]) -> List<Text> {
 }
 
 // One console's plans change nothing that another hears, and a snapshot ends them like any study.
-fn try_plans_beside_a_sweep(port: net.Port, network: Mesh, alone: [Text]) {
+fn try_plans_beside_a_sweep(port: net.Port, network: KnownNetwork, alone: [Text]) {
   var sweeper = Client(port), planner = Client(port)
   sweeper.send(sweep_all)
   _ = sweeper.receive("started")
@@ -103,7 +78,7 @@ fn try_plans_beside_a_sweep(port: net.Port, network: Mesh, alone: [Text]) {
   planner.send(planned)
   planner.receive_with("started", `"listed":999}`)
   for _ in 0..20 {
-    planner.send(`{"type":"what_if","plan":{"open":["` + mesh.spare + `"]}}`)
+    planner.send(`{"type":"what_if","plan":{"open":["` + spare + `"]}}`)
     network.check_spare_open(planner.receive("answer"))
   }
 
@@ -131,11 +106,10 @@ fn try_replies_in_order(port: net.Port) {
   for kind in ["answer", "error", "answer"] { _ = client.receive(kind) }
 }
 
-// With reactances from both extremes, ranking has to solve every failure in full.
 fn try_slowest_snapshot(port: net.Port) {
   var client = Client(port)
   start = Clock.monotonic()
-  client.send(largest_snapshot(is_extreme: true))
+  client.send(networks.largest(is_hard: true))
   _ = client.receive("loaded")
   time_to_load = Clock.monotonic() - start
   try_what_ifs_beside_stops(port, time_to_load)
@@ -164,7 +138,7 @@ fn try_what_ifs_beside_plans(port: net.Port, time_to_load: Duration) {
   }
 
   ask_promptly(edit asker, time_to_load / 4)
-  asker.send(largest_snapshot())
+  asker.send(networks.largest())
   for edit planner in planners {
     for _ in 0..8 { _ = planner.receive("superseded") }
   }

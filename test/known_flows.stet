@@ -5,29 +5,29 @@
 // that each station has to put in. One more line, the spare, is left out of those sums, so the
 // chosen flows are the true ones once the spare is lost.
 import json { Json }
-
-type Mw = Decimal(6)
-
-data Station { name: Text, generation_mw: Mw = 0, demand_mw: Mw = 0 }
-data Line { name: Text, from: Text, to: Text, reactance: F64, limit_mw: Mw }
-data Snapshot is Json { type: Text, slack: Text, stations: List<Station>, lines: List<Line> }
+import ./networks { Line, Mw, Station }
 
 data Load { line: Text, flow_mw: Mw, limit_mw: Mw }
 data Report { lost: Text?, passed: Bool, overloads: List<Load>, slack_mw: Mw, flows: List<Load>? }
 data Finding is Json { result: Report }
 
-pub type Mesh { snapshot: Snapshot, loads_without_spare: List<Load> }
+const slack = "s250"
+
+pub type KnownNetwork {
+  stations: List<Station>,
+  lines: List<Line>,
+  loads_without_spare: List<Load>,
+}
 
 // Many of the lines' names begin with this one, and it comes after them all.
 pub const spare = "l1"
 
-// Two rings visit the stations in different orders. Every tenth line is 1 MW over its limit.
-pub fn Mesh.new() -> Mesh {
+// Every tenth line is 1 MW over its limit.
+pub fn KnownNetwork.new() -> KnownNetwork {
   var stations = List.filled_by(500, i => Station { name: "s{i}" })
   var lines = List<Line>(), loads = List<Load>()
   for i in 0..1000 {
-    from = i % 500
-    to = (if i < 500 { i + 1 } else { 37 * i + 11 }) % 500
+    (from, to) = networks.ends_in_two_rings(i)
     name = if i == 999 { spare } else { "l{1000 - i}" }
     reactance = [1, 2, 5, 8][i * i / 7 % 4]
     flow_mw = if name == spare {
@@ -43,37 +43,33 @@ pub fn Mesh.new() -> Mesh {
     stations[if flow_mw > 0 { to } else { from }].demand_mw += flow_mw.abs()
   }
 
-  Mesh {
-    snapshot: Snapshot { type: "snapshot", slack: "s250", stations, lines },
-    loads_without_spare: loads,
-  }
+  KnownNetwork { stations, lines, loads_without_spare: loads }
 }
 
 fn angle(station: Int) -> Int { station * station % 997 }
 
-pub fn Mesh.snapshot_request(self) -> Text { json.encode(@snapshot) }
+pub fn KnownNetwork.snapshot_request(self) -> Text { networks.request(slack, @stations, @lines) }
 
 // A sweep that lists every line by name.
-pub fn Mesh.sweep_request(self) -> Text {
-  `{"type":"sweep","lines":` + json.encode(@snapshot.lines.map(line => line.name)) + "}"
+pub fn KnownNetwork.sweep_request(self) -> Text {
+  `{"type":"sweep","lines":` + json.encode(@lines.map(line => line.name)) + "}"
 }
 
 // Checks a `loaded` or an `answer` from the names and numbers that it shows.
-pub fn Mesh.check_flows(self, message: Str, lost: Str?) {
+pub fn KnownNetwork.check_flows(self, message: Str, lost: Str?) {
   report = json.decode<Finding>(message).result
   flows = report.flows else panic("there are no flows")
   if (report.lost else "") != (lost else "") { panic("the wrong line was lost") }
-  if flows.map(load => load.line) != @snapshot.lines.map(line => line.name) {
+  if flows.map(load => load.line) != @lines.map(line => line.name) {
     panic("the flows aren't one for each line")
   }
 
   if report.overloads != overloads_among(flows) { panic("the overloads don't match the flows") }
   if lost == some(spare) and flows != @loads_without_spare { panic("the flows are wrong") }
 
-  var left_over =
-    Map.of(@snapshot.stations, each => (each.name, each.generation_mw - each.demand_mw))
-  left_over[@snapshot.slack] += report.slack_mw
-  for at, line in @snapshot.lines {
+  var left_over = Map.of(@stations, each => (each.name, each.generation_mw - each.demand_mw))
+  left_over[slack] += report.slack_mw
+  for at, line in @lines {
     left_over[line.from] -= flows[at].flow_mw
     left_over[line.to] += flows[at].flow_mw
   }
@@ -84,17 +80,17 @@ pub fn Mesh.check_flows(self, message: Str, lost: Str?) {
 }
 
 // With the spare open and nothing lost, the flows are the chosen ones too.
-pub fn Mesh.check_spare_open(self, answer: Str) {
+pub fn KnownNetwork.check_spare_open(self, answer: Str) {
   @check_flows(answer, none)
   flows = json.decode<Finding>(answer).result.flows else panic("there are no flows")
   if flows != @loads_without_spare { panic("the planned flows are wrong") }
 }
 
 // Checks all of a sweep's `checked` messages, given the network's `loaded`.
-pub fn Mesh.check_sweep(self, loaded: Str, messages: [Text]) {
+pub fn KnownNetwork.check_sweep(self, loaded: Str, messages: [Text]) {
   reports = messages.map(message => json.decode<Finding>(message).result)
   names = reports.map(report => Text(report.lost else ""))
-  if names.sorted() != @snapshot.lines.map(line => line.name).sorted() {
+  if names.sorted() != @lines.map(line => line.name).sorted() {
     panic("the results aren't one for each line")
   }
 
