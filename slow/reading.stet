@@ -1,7 +1,7 @@
 // Slow readers of the built server. It takes seven minutes, so the gate doesn't run it.
 import net
 import tasks
-import ../test/harness { Client, sweep_all, with_server }
+import ../test/harness { Client, connect_and_load, sweep_all, with_server }
 import ../test/networks
 
 // A console that pauses after each of its first results, and then reads as fast as it can.
@@ -34,9 +34,7 @@ fn Reader.hear_everything(self, port: net.Port) {
 
 fn main() {
   with_server(port => {
-    var instructor = Client(port)
-    instructor.send(networks.ring())
-    _ = instructor.receive("loaded")
+    _ = connect_and_load(port, networks.ring())
     _ = tasks.map(readers, reader => reader.hear_everything(port))
   })
 }

@@ -40,6 +40,14 @@ pub fn Client.new(port: net.Port) -> Client {
   }
 }
 
+// Returns a new console, once it has loaded this snapshot.
+pub fn connect_and_load(port: net.Port, snapshot: Str) -> Client {
+  var client = Client(port)
+  client.send(snapshot)
+  _ = client.receive("loaded")
+  client
+}
+
 pub fn Client.send(self, request: Str) { @send_without_newline("{request}\n") }
 
 pub fn Client.send_without_newline(self, text: Str) { @socket.add(text) }

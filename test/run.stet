@@ -1,8 +1,9 @@
 // Tries the built server, for what a simulation can't show: real sockets, the largest network, and
 // studies that take real time. It's given the program's path in PROGRAM and a free port in PORT.
+// Each `try_` function gets a fresh server, and loads the network that it needs.
 import json
 import net
-import ./harness { Client, sweep_all, with_server }
+import ./harness { Client, connect_and_load, sweep_all, with_server }
 import ./known_flows { KnownNetwork, spare }
 import ./networks { long_name }
 
@@ -30,16 +31,20 @@ fn try_full_room(port: net.Port) {
 
   _ = clients[0].receive("loaded")
 
-  // Waiting for the server to close each connection leaves it empty for the next check.
+  // Once they've left, a newcomer gets a seat, and finds their snapshot still there.
   for edit client in clients {
     client.close_sending_side()
     client.receive_end()
   }
+
+  var newcomer = Client(port)
+  newcomer.send(what_if(0))
+  newcomer.receive_with("answer", `"snapshot":2,`)
 }
 
 // A console that has closed its sending side, as a pipe into netcat does, hears its sweep out.
 fn try_whole_sweep(port: net.Port) {
-  var client = Client(port)
+  var client = connect_and_load(port, networks.largest())
   client.send(sweep_all)
   client.close_sending_side()
   _ = client.receive("started")
@@ -62,7 +67,7 @@ fn try_known_flows(port: net.Port) {
   client.receive_with("started", `"listed":1000}`)
   client.receive_with("verdict", `"verdict":"insecure","checked":1000,"failed":1000,`)
   network.check_sweep(loaded, client.results)
-  try_plans_beside_a_sweep(port, network, client.results)
+  check_plans_beside_a_sweep(port, network, client.results)
 }
 
 fn without_labels(results: [Text]) -> List<Text> {
@@ -70,7 +75,8 @@ fn without_labels(results: [Text]) -> List<Text> {
 }
 
 // One console's plans change nothing that another hears, and a snapshot ends them like any study.
-fn try_plans_beside_a_sweep(port: net.Port, network: KnownNetwork, alone: [Text]) {
+// The caller has loaded `network`, and `alone` has the results of a sweep that ran by itself.
+fn check_plans_beside_a_sweep(port: net.Port, network: KnownNetwork, alone: [Text]) {
   var sweeper = Client(port), planner = Client(port)
   sweeper.send(sweep_all)
   _ = sweeper.receive("started")
@@ -101,19 +107,17 @@ fn try_plans_beside_a_sweep(port: net.Port, network: KnownNetwork, alone: [Text]
 
 // A refusal is ready at once, but it has to wait for the answer to the what-if that came before it.
 fn try_replies_in_order(port: net.Port) {
-  var client = Client(port)
+  var client = connect_and_load(port, networks.largest())
   client.send([what_if(0), what_if(1000), what_if(1)].join("\n"))
   for kind in ["answer", "error", "answer"] { _ = client.receive(kind) }
 }
 
-fn try_slowest_snapshot(port: net.Port) {
-  var client = Client(port)
+// Loads the network that takes longest, and returns how long a what-if may take beside it. Getting
+// a planned sweep ready takes as long as this load, so a what-if that waited for one would be late.
+fn load_slowest_snapshot(port: net.Port) -> Duration {
   start = Clock.monotonic()
-  client.send(networks.largest(is_hard: true))
-  _ = client.receive("loaded")
-  time_to_load = Clock.monotonic() - start
-  try_what_ifs_beside_stops(port, time_to_load)
-  try_what_ifs_beside_plans(port, time_to_load)
+  _ = connect_and_load(port, networks.largest(is_hard: true))
+  (Clock.monotonic() - start) / 4
 }
 
 // It has figures for every station, and opens a line as often as a request has room for.
@@ -127,9 +131,9 @@ fn largest_planned_sweep() -> Text {
     + "]}}"
 }
 
-// Each planned sweep takes as long to get ready as the snapshot took to load. No what-if waits for
-// it.
-fn try_what_ifs_beside_plans(port: net.Port, time_to_load: Duration) {
+// No what-if waits for planned sweeps to get ready.
+fn try_what_ifs_beside_plans(port: net.Port) {
+  time_limit = load_slowest_snapshot(port)
   request = largest_planned_sweep()
   var planners = List.filled_by(8, _ => Client(port)), asker = Client(port)
   for edit planner in planners {
@@ -137,7 +141,7 @@ fn try_what_ifs_beside_plans(port: net.Port, time_to_load: Duration) {
     for _ in 0..8 { _ = planner.receive("started") }
   }
 
-  ask_promptly(edit asker, time_to_load / 4)
+  ask_promptly(edit asker, time_limit)
   asker.send(networks.largest())
   for edit planner in planners {
     for _ in 0..8 { _ = planner.receive("superseded") }
@@ -161,7 +165,8 @@ fn start_sweep(edit client: Client, request: Str) -> Text {
 }
 
 // None of these sweeps is ready, so each stop has a network to solve. No what-if waits for them.
-fn try_what_ifs_beside_stops(port: net.Port, time_to_load: Duration) {
+fn try_what_ifs_beside_stops(port: net.Port) {
+  time_limit = load_slowest_snapshot(port)
   var planners = List.filled_by(50, _ => Client(port)), asker = Client(port), stops = List<Text>()
   for edit planner in planners {
     stops.push(
@@ -170,7 +175,7 @@ fn try_what_ifs_beside_stops(port: net.Port, time_to_load: Duration) {
   }
 
   for at, planner in planners { planner.send(stops[at]) }
-  ask_promptly(edit asker, time_to_load / 4)
+  ask_promptly(edit asker, time_limit)
   wanted = `"verdict":"incomplete","checked":0,"failed":0,"intact_passed":true,"stopped":true}`
   for edit planner in planners {
     for _ in 0..8 { planner.receive_with("verdict", wanted) }
@@ -180,7 +185,7 @@ fn try_what_ifs_beside_stops(port: net.Port, time_to_load: Duration) {
 // The verdict counts every result that was sent, and is the last word. The stop is of the largest
 // size.
 fn try_stop(port: net.Port) {
-  var client = Client(port)
+  var client = connect_and_load(port, networks.largest())
   stop = start_sweep(edit client, sweep_all)
   client.receive_result()
   client.send(stop.pad_end(1 << 20))
@@ -196,7 +201,7 @@ fn try_stop(port: net.Port) {
 
 // A last request needs no newline, even at the largest size.
 fn try_last_request(port: net.Port) {
-  var client = Client(port)
+  var client = connect_and_load(port, networks.largest())
   client.send_without_newline(what_if(0) + "\n" + what_if(1).pad_start(1 << 20))
   client.close_sending_side()
   for _ in 0..2 { _ = client.receive("answer") }
@@ -210,14 +215,13 @@ fn try_long_request(port: net.Port) {
 }
 
 fn main() {
-  with_server(port => {
-    try_full_room(port)
-    try_whole_sweep(port)
-    try_stop(port)
-    try_replies_in_order(port)
-    try_last_request(port)
-    try_known_flows(port)
-    try_slowest_snapshot(port)
-    try_long_request(port)
-  })
+  with_server(try_full_room)
+  with_server(try_whole_sweep)
+  with_server(try_known_flows)
+  with_server(try_replies_in_order)
+  with_server(try_what_ifs_beside_plans)
+  with_server(try_what_ifs_beside_stops)
+  with_server(try_stop)
+  with_server(try_last_request)
+  with_server(try_long_request)
 }

@@ -2,20 +2,13 @@
 import json
 import net
 import tasks
-import ./harness { Client, with_server }
+import ./harness { Client, connect_and_load, with_server }
 import ./networks
 
 const planned_sweep = `{"type":"sweep","plan":{}}`
 
-fn load_mesh(port: net.Port, is_hard: Bool) -> Client {
-  var client = Client(port)
-  client.send(networks.mesh(is_hard))
-  _ = client.receive("loaded")
-  client
-}
-
-// This fills every seat but the one of the console that loaded the mesh.
-fn try_newcomers_after_leavers(port: net.Port, sweeps_each: Int) {
+// The caller has loaded a mesh. This fills every seat but that console's.
+fn check_newcomers_after_leavers(port: net.Port, sweeps_each: Int) {
   var leavers = List.filled_by(99, _ => Client(port))
   for edit leaver in leavers {
     for _ in 0..sweeps_each { leaver.send(planned_sweep) }
@@ -30,7 +23,8 @@ fn try_newcomers_after_leavers(port: net.Port, sweeps_each: Int) {
   for edit newcomer in newcomers { newcomer.receive_with("answer", `"passed":true`) }
 }
 
-fn try_hearing_out(edit client: Client) {
+// The caller has loaded a mesh.
+fn check_hearing_out(edit client: Client) {
   client.send(planned_sweep)
   client.close_sending_side()
   _ = client.receive("started")
@@ -42,14 +36,14 @@ fn try_hearing_out(edit client: Client) {
 
 fn main() {
   with_server(port => {
-    stayer = load_mesh(port, is_hard: false)
-    try_newcomers_after_leavers(port, sweeps_each: 8)
+    stayer = connect_and_load(port, networks.mesh(is_hard: false))
+    check_newcomers_after_leavers(port, sweeps_each: 8)
     stayer.close()
   })
 
   with_server(port => {
-    var stayer = load_mesh(port, is_hard: true)
-    try_newcomers_after_leavers(port, sweeps_each: 1)
-    try_hearing_out(edit stayer)
+    var stayer = connect_and_load(port, networks.mesh(is_hard: true))
+    check_newcomers_after_leavers(port, sweeps_each: 1)
+    check_hearing_out(edit stayer)
   })
 }
