@@ -58,8 +58,21 @@ fn try_refused_snapshot(port: net.Port) {
   first.receive_with("loaded", `"snapshot":1,`)
 }
 
+// A snapshot counts as read when it's taken up, so the pair is newer than the ring.
+fn try_snapshot_that_waited(port: net.Port) {
+  var first = Client(port), second = Client(port)
+  first.send(networks.mesh(is_hard: true))
+  first.send(networks.pair())
+  _ = tasks.sleep(500ms)
+  second.send(networks.ring())
+  second.receive_with("loaded", `"snapshot":1,`)
+  first.receive_with("error", stale)
+  first.receive_with("loaded", `"snapshot":2,`)
+}
+
 fn main() {
   with_server(try_overtaken_snapshot)
   with_server(try_sweeps_beside_stale_snapshot)
   with_server(try_refused_snapshot)
+  with_server(try_snapshot_that_waited)
 }
