@@ -1,8 +1,9 @@
 // What consoles and the server say to each other: one JSON object on each line.
 import json { Json }
-import ./grid { Description, Flaw, Mw, Name }
+import ./grid { Description, Mw, Name }
 import ./outage { Outcome }
-import ./plan { Plan, PlanFlaw }
+import ./plan { Plan }
+import ./refusals { Refusal }
 import ./report { Report }
 import ./sweep { Verdict }
 
@@ -75,19 +76,6 @@ pub data Conclusion {
 }
 
 pub data Superseded { study: Int, snapshot: Int, by_snapshot: Int }
-pub data Refusal { code: Code, message: Text, stations: List<Text>? = none }
-
-pub type Code =
-  | bad_request
-  | bad_network
-  | stale_snapshot
-  | no_snapshot
-  | unknown_line
-  | empty_sweep
-  | too_many_sweeps
-  | bad_plan
-  | plan_splits
-  | unknown_study
 
 pub data Closing { reason: CloseReason }
 pub type CloseReason = not_json | too_long | idle | full | shutdown
@@ -101,41 +89,4 @@ pub fn Message.line(self) -> Text {
 
 pub fn loaded(snapshot: Int, intact: Outcome) -> Message {
   :loaded(Loaded { snapshot, tolerance_mw: outage.tolerance_mw, result: report.full(intact) })
-}
-
-pub fn bad_network(flaw: Flaw) -> Refusal {
-  message = match flaw {
-    :too_large => "a network has at most {grid.max_stations} stations and {grid.max_lines} lines"
-    :repeated_station(name) => "two stations are named {name}"
-    :repeated_line(name) => "two lines are named {name}"
-    :unknown_station(name) => "no station is named {name}"
-    :loops_back(name) => "line {name} has the same station at both ends"
-    :not_connected(name) => "station {name} has no route to the slack station"
-  }
-
-  Refusal { code: :bad_network, message }
-}
-
-pub fn unknown_line(name: Str) -> Refusal {
-  Refusal { code: :unknown_line, message: "no line is named {name}" }
-}
-
-pub fn unknown_study() -> Refusal {
-  Refusal { code: :unknown_study, message: "this console has no running sweep with that number" }
-}
-
-pub fn bad_plan(flaw: PlanFlaw) -> Refusal {
-  message = match flaw {
-    :unknown_station(name) => "no station is named {name}"
-    :repeated_station(name) => "the plan lists station {name} twice"
-    :loses_open_line(name) => "line {name} can't be lost, since the plan opens it"
-    :unknown_line(name) => return unknown_line(name)
-    :splits(stations) => return Refusal {
-      code: :plan_splits,
-      message: "the open lines cut stations off from the slack station",
-      stations,
-    }
-  }
-
-  Refusal { code: :bad_plan, message }
 }

@@ -6,7 +6,8 @@ import ./grid { Grid, Name }
 import ./outage { Outcome }
 import ./plan { Plan }
 import ./preparation { Preparation }
-import ./protocol { Message, Refusal, Started, StudyLabel, Superseded, SweepRequest, WhatIf }
+import ./protocol { Message, Started, StudyLabel, Superseded, SweepRequest, WhatIf }
+import ./refusals { Refusal }
 import ./snapshot { Snapshot }
 import ./study { ConsoleId, Job, Progress, Study, Work }
 import ./sweep { Sweep }
@@ -182,9 +183,7 @@ pub fn State.load(edit self, edit tx: Tx, console: ConsoleId, snapshot: Snapshot
     adds_only_notices(@outbox(reader), (old self).outbox(reader))
   }
 
-  if arrival <= @snapshot_arrival {
-    fail Refusal { code: :stale_snapshot, message: "a newer snapshot has already been loaded" }
-  }
+  if arrival <= @snapshot_arrival { fail refusals.stale_snapshot() }
 
   unfinished = replace(edit @studies, [])
   @snapshot = snapshot
@@ -262,10 +261,7 @@ pub fn State.start_sweep(edit self, edit tx: Tx, console: ConsoleId, asked: Swee
   snapshot = @current_snapshot()
   if @studies.count(study => study.console == console and not study.is_what_if())
       >= max_sweeps_per_console {
-    fail Refusal {
-      code: :too_many_sweeps,
-      message: "a console may run {max_sweeps_per_console} sweeps at once",
-    }
+    fail refusals.too_many_sweeps(max_sweeps_per_console)
   }
 
   work = new_sweep(snapshot, asked)
@@ -289,10 +285,7 @@ fn new_sweep(snapshot: Snapshot, asked: SweepRequest) -> Work fails Refusal {
 
   grid = network_to_study(snapshot.intact.grid, asked.plan, asked.lines else [])
   listed = listed_lines(grid, asked.lines)
-  if listed.is_empty() {
-    fail Refusal { code: :empty_sweep, message: "a sweep needs at least one line" }
-  }
-
+  if listed.is_empty() { fail refusals.empty_sweep() }
   if asked.plan is none { return :sweep(Sweep(snapshot, listed)) }
   :preparing(Frozen.of(Preparation(grid, listed)))
 }
@@ -399,7 +392,7 @@ pub fn State.stop(edit self, edit tx: Tx, console: ConsoleId, id: Int, solved: F
     @outbox(console).last() is some(:verdict(conclusion)) and conclusion.verdict is not :secure
   }
 
-  study = @studies.remove(@find_sweep(console, id) else fail protocol.unknown_study())
+  study = @studies.remove(@find_sweep(console, id) else fail refusals.unknown_study())
   @post(edit tx, console, :verdict(study.conclude_early(solved)))
 }
 
@@ -417,9 +410,7 @@ pub fn State.is_asking(self, console: ConsoleId) -> Bool {
   @studies.any(study => study.console == console and study.is_what_if())
 }
 
-fn State.current_snapshot(self) -> Snapshot {
-  @snapshot else fail Refusal { code: :no_snapshot, message: "send a snapshot first" }
-}
+fn State.current_snapshot(self) -> Snapshot { @snapshot else fail refusals.no_snapshot() }
 
 // With no plan, a study shares the snapshot's own network.
 fn network_to_study(base: Frozen<Grid>, plan: Plan?, losses: [Name]) -> Frozen<Grid> {
@@ -434,7 +425,7 @@ fn network_to_study(base: Frozen<Grid>, plan: Plan?, losses: [Name]) -> Frozen<G
   }
 
   given = plan else return base
-  Frozen.of(given.apply(base, losses) catch flaw { fail protocol.bad_plan(flaw) })
+  Frozen.of(given.apply(base, losses) catch flaw { fail refusals.for_plan(flaw) })
 }
 
 fn listed_lines(grid: Grid, names: List<Name>?) -> Set<Size> {
@@ -465,7 +456,7 @@ fn find_line(grid: Grid, name: Str) -> Size {
   claim succeeds == grid.has_line(name)
   claim if succeeds { result < grid.lines.size and grid.lines[result].name == name }
 
-  grid.lines.find_where(line => line.name == name) else fail protocol.unknown_line(name)
+  grid.lines.find_where(line => line.name == name) else fail refusals.unknown_line(name)
 }
 
 // ---- Jobs

@@ -8,7 +8,8 @@ import tasks
 import server/listener
 import ./grid { Grid }
 import ./outage { Outcome }
-import ./protocol { CloseReason, Closing, Message, Refusal, Request }
+import ./protocol { CloseReason, Closing, Message, Request }
+import ./refusals { Refusal }
 import ./snapshot
 import ./state { Shared, State, posted_to }
 import ./study { ConsoleId }
@@ -101,7 +102,7 @@ fn serve_requests(edit connection: listener.Connection, console: ConsoleId) {
     request = json.decode_strict<Request>(line) catch e {
       // The client may be speaking some other protocol, so nothing more that it says is trusted.
       if e.cause is :not_json { return connection.send(goodbye(:not_json)) }
-      refuse(console, Refusal { code: :bad_request, message: "{e}" })
+      refuse(console, refusals.bad_request(e))
       continue
     }
 
@@ -190,7 +191,7 @@ fn handle_request(console: ConsoleId, request: Request) {
     :snapshot(description) => {
       arrival = shared_state.change(Shared, (state, _) => state.note_arrival())
       computed = cores.compute(() => snapshot.prepare(description)) catch flaw {
-        fail protocol.bad_network(flaw)
+        fail refusals.bad_network(flaw)
       }
 
       prepared = computed else fail listener.EndReason.draining  // A shutdown canceled it.
@@ -201,7 +202,7 @@ fn handle_request(console: ConsoleId, request: Request) {
     :sweep(asked) =>
       shared_state.change(Shared, (state, tx) => state.start_sweep(edit tx, console, asked))
     :stop(asked) => {
-      id = asked.id() else fail protocol.unknown_study()
+      id = asked.id() else fail refusals.unknown_study()
       unsolved = shared_state.read(Shared, state => state.network_to_solve(console, id))
       solved = unsolved.map(grid => solve_intact(grid))
       shared_state.change(Shared, (state, tx) => state.stop(edit tx, console, id, solved))
