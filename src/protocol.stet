@@ -10,15 +10,19 @@ import ./sweep { Verdict }
 pub type Request = snapshot(Description) | what_if(WhatIf) | sweep(SweepRequest) | stop(StopRequest)
 pub Request is Json { tag = :member("type") }
 
-// With no line, it's of the planned network with nothing lost. A null line is read as some(none).
-pub data WhatIf { line: Name?? = none, plan: Plan? = none }
+// `line` is doubly optional only so that a null one, which is read as some(none), can be refused
+// while a null plan counts as left out. Other modules see just `lost`.
+pub type WhatIf { line: Name?? = none, pub readonly plan: Plan? = none }
   where line is not some(none), "\"line\": is null",
     line is not none or plan is not none, "\"line\": is needed"
 
-pub fn WhatIf.lost(self) -> Name? { try @line }
+pub WhatIf is Json
 
-pub fn WhatIf.losses(self) -> List<Name> {
-  if @lost() is some(name) { [name] } else { [] }
+// Returns none for a what-if of the planned network with nothing lost.
+pub fn WhatIf.lost(self) -> Name? {
+  claim if result is some(name) { @line == some(some(name)) } else { @line is none }
+
+  try @line
 }
 
 // With no list, it covers every line that isn't open.
@@ -31,6 +35,10 @@ pub data StopRequest { study: json.Number }
 // Returns none if the number is too large to have been given out.
 pub fn StopRequest.id(self) -> Int? { plain_spelling(@study).to_int() }
 
+// A float would round 1.00000000000000000001 to a whole number, so this goes by the spelling. A
+// plain one never ends its decimal places with a zero, so the number is whole exactly if its
+// exponent moves the point past them all. An exponent that's too long for an Int does that unless
+// it's negative.
 fn is_whole(number: json.Number) -> Bool {
   spelling = plain_spelling(number)
   (digits, exponent) = spelling.cut('e')

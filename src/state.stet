@@ -222,20 +222,18 @@ spec fn State.is_told_superseded(self, study: Study) -> Bool {
 }
 
 pub fn State.ask(edit self, edit tx: Tx, console: ConsoleId, asked: WhatIf) fails Refusal {
-  claim succeeds
-    == (old @snapshot is some(current)
-      and can_study(current.intact.grid, asked.plan, asked.losses()))
+  claim succeeds == (old @snapshot is some(current) and can_answer(current.intact.grid, asked))
   claim if fails { identical(self, old self) }
   claim if succeeds {
     @added_study(old self, console) is some(study)
       and study.has_plan(asked.plan)
       and study.work is :what_if(grid, line)
-      and line.map(at => some(grid.lines[at].name)) == asked.line
+      and line.map(at => grid.lines[at].name) == asked.lost()
       and @has_posted(old self, console, [])
   }
 
   base = @current_snapshot().intact.grid
-  grid = network_to_study(base, asked.plan, asked.losses())
+  grid = network_to_study(base, asked.plan, if asked.lost() is some(name) { [name] } else { [] })
   line = asked.lost().map(name => find_line(grid, name))
   _ = @add_study(edit tx, console, asked.plan.map(_ => base), :what_if(grid, line))
 }
@@ -297,6 +295,13 @@ spec fn State.may_sweep(self, console: ConsoleId, asked: SweepRequest) -> Bool {
     and @studies.count(
       study => study.console == console and study.work is :preparing(_) | :sweep(_)
     ) < 8
+}
+
+spec fn can_answer(grid: Grid, asked: WhatIf) -> Bool {
+  match asked.lost() {
+    some(name) => can_study(grid, asked.plan, [name])
+    none => can_study(grid, asked.plan, [])
+  }
 }
 
 // A sweep has to be of one or more lines.

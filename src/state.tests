@@ -1,6 +1,7 @@
 // Most of these tests play the worker, so that they can act between the start and the end of a job.
 import json
 import sim
+import ./protocol { new_what_if }
 import ./samples { triangle }
 import ./worker
 import ./report
@@ -24,7 +25,7 @@ fn Room.load(edit self, network: grid.Description = triangle()) {
 }
 
 fn Room.ask(edit self, console: ConsoleId) {
-  @state.ask(edit @tx, console, WhatIf { line: "dam-town" })
+  @state.ask(edit @tx, console, new_what_if("dam-town"))
 }
 
 fn Room.sweep(edit self, console: ConsoleId, plan: Plan? = none) {
@@ -153,9 +154,7 @@ test "the real worker hands in every result, for powers of any size" (parts: sam
 
   var (room, ann, _) = open_room()
   room.load(network)
-  for line in network.lines {
-    room.state.ask(edit room.tx, ann, WhatIf { line: line.name })
-  }
+  for line in network.lines { room.state.ask(edit room.tx, ann, new_what_if(line.name)) }
 
   room.run_worker()
   expect room.read(ann) == List.filled_by(network.lines.size, at => "answer {at + 1}")
@@ -238,7 +237,7 @@ test "a what-if overtakes a planned sweep at every step of getting it ready" {
   asker = each(ann, bo)
   var steps = 0
   while room.job().task is :prepare(_) {
-    room.state.ask(edit room.tx, asker, WhatIf { plan: Plan {} })
+    room.state.ask(edit room.tx, asker, new_what_if(plan: Plan {}))
     expect room.work(2) == [room.state.last_study, 1]
     _ = room.read(ann)
     steps += 1
@@ -252,7 +251,7 @@ test "a planned sweep takes turns with the others, and its what-ifs wait in line
   room.sweep(ann, Plan {})
   room.sweep(bo)
   room.ask(bo)
-  room.state.ask(edit room.tx, ann, WhatIf { plan: Plan {} })
+  room.state.ask(edit room.tx, ann, new_what_if(plan: Plan {}))
   room.ask(bo)
   expect room.work(3) == [3, 4, 5]
   _ = room.read(bo)

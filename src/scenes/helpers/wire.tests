@@ -2,7 +2,7 @@
 import json
 import /src/grid { Description, Mw, Name, Power }
 import /src/plan { Figures, Plan }
-import /src/protocol { Message, Request, SweepRequest, WhatIf }
+import /src/protocol { Message, Request, SweepRequest, new_what_if }
 import /src/report { Report }
 import /src/samples { results_of }
 
@@ -11,7 +11,7 @@ import /src/samples { results_of }
 pub fn snapshot(description: Description) -> Text { json.encode(Request.snapshot(description)) }
 
 pub fn what_if(line: Name? = none, plan: Plan? = none) -> Text {
-  json.encode(Request.what_if(WhatIf { line: line.map(name => some(name)), plan }))
+  json.encode(Request.what_if(new_what_if(line, plan)))
 }
 
 pub fn sweep(lines: List<Name>? = none, plan: Plan? = none) -> Text {
