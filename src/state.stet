@@ -2,15 +2,15 @@
 // or panics, the state stays as it was and the other consoles carry on.
 import shared_state { SharedState, Table, Tx, Visitor }
 import tasks
-import ./grid { Grid, Name }
+import ./grid { Grid }
+import ./intake
 import ./outage { Outcome }
 import ./plan { Plan }
 import ./preparation { Preparation }
-import ./protocol { Message, Started, StudyLabel, Superseded, SweepRequest, WhatIf }
+import ./protocol { Message, StudyLabel, Superseded, SweepRequest, WhatIf }
 import ./refusals { Refusal }
 import ./snapshot { Snapshot }
 import ./study { ConsoleId, Job, Progress, Study, Work }
-import ./sweep { Sweep }
 
 const max_sweeps_per_console = 8
 
@@ -222,7 +222,8 @@ spec fn State.is_told_superseded(self, study: Study) -> Bool {
 }
 
 pub fn State.ask(edit self, edit tx: Tx, console: ConsoleId, asked: WhatIf) fails Refusal {
-  claim succeeds == (old @snapshot is some(current) and can_answer(current.intact.grid, asked))
+  claim succeeds
+    == (old @snapshot is some(current) and intake.can_answer(current.intact.grid, asked))
   claim if fails { identical(self, old self) }
   claim if succeeds {
     @added_study(old self, console) is some(study)
@@ -232,10 +233,8 @@ pub fn State.ask(edit self, edit tx: Tx, console: ConsoleId, asked: WhatIf) fail
       and @has_posted(old self, console, [])
   }
 
-  base = @current_snapshot().intact.grid
-  grid = network_to_study(base, asked.plan, if asked.lost() is some(name) { [name] } else { [] })
-  line = asked.lost().map(name => find_line(grid, name))
-  _ = @add_study(edit tx, console, asked.plan.map(_ => base), :what_if(grid, line))
+  work = intake.work_for_what_if(@current_snapshot(), asked)
+  _ = @add_study(edit tx, console, asked.plan, work)
 }
 
 pub fn State.start_sweep(edit self, edit tx: Tx, console: ConsoleId, asked: SweepRequest)
@@ -246,14 +245,9 @@ pub fn State.start_sweep(edit self, edit tx: Tx, console: ConsoleId, asked: Swee
     @added_study(old self, console) is some(study)
       and study.has_plan(asked.plan)
       and study.work.is_new_sweep(asked.lines)
-      and @has_posted(old self, console, [
-        :started(Started {
-          study: study.id,
-          snapshot: @snapshot_number,
-          planned: if asked.plan is none { none } else { true },
-          listed: study.work.listed(),
-        }),
-      ])
+      and @outbox(console).last() is some(:started(started))
+      and @has_posted(old self, console, [:started(started)])
+      and study.is_announced_by(started)
   }
 
   snapshot = @current_snapshot()
@@ -262,64 +256,17 @@ pub fn State.start_sweep(edit self, edit tx: Tx, console: ConsoleId, asked: Swee
     fail refusals.too_many_sweeps(max_sweeps_per_console)
   }
 
-  work = new_sweep(snapshot, asked)
-  study = @add_study(edit tx, console, asked.plan.map(_ => snapshot.intact.grid), work)
-  @post(edit tx, console, :started(Started {
-    study,
-    snapshot: @snapshot_number,
-    planned: if asked.plan is none { none } else { true },
-    listed: work.listed(),
-  }))
-}
-
-fn new_sweep(snapshot: Snapshot, asked: SweepRequest) -> Work fails Refusal {
-  claim succeeds == can_sweep(snapshot.intact.grid, asked)
-  claim if succeeds {
-    result.is_new_sweep(asked.lines) and result.is_unfinished() and match asked.plan {
-      some(plan) => plan.gives(snapshot.intact.grid, result.network())
-      none => identical(result.network(), snapshot.intact.grid)
-    }
-  }
-
-  grid = network_to_study(snapshot.intact.grid, asked.plan, asked.lines else [])
-  listed = listed_lines(grid, asked.lines)
-  if listed.is_empty() { fail refusals.empty_sweep() }
-  if asked.plan is none { return :sweep(Sweep(snapshot, listed)) }
-  :preparing(Frozen.of(Preparation(grid, listed)))
+  study = @add_study(edit tx, console, asked.plan, intake.work_for_sweep(snapshot, asked))
+  @post(edit tx, console, :started(study.announce()))
 }
 
 // The console has room for another sweep, and there's a snapshot that it can be made of.
 spec fn State.may_sweep(self, console: ConsoleId, asked: SweepRequest) -> Bool {
   grid = @snapshot?.intact.grid else return false
-  can_sweep(grid, asked)
+  intake.can_sweep(grid, asked)
     and @studies.count(
       study => study.console == console and study.work is :preparing(_) | :sweep(_)
     ) < 8
-}
-
-spec fn can_answer(grid: Grid, asked: WhatIf) -> Bool {
-  match asked.lost() {
-    some(name) => can_study(grid, asked.plan, [name])
-    none => can_study(grid, asked.plan, [])
-  }
-}
-
-// A sweep has to be of one or more lines.
-spec fn can_sweep(grid: Grid, asked: SweepRequest) -> Bool {
-  can_study(grid, asked.plan, asked.lines else []) and match asked.lines {
-    some(listed) => listed.size > 0
-    none => any line in grid.lines { not opens(asked.plan, line.name) }
-  }
-}
-
-// The network has the lines that are to be lost, and any plan fits it.
-spec fn can_study(grid: Grid, plan: Plan?, losses: [Name]) -> Bool {
-  (every name in losses { grid.has_line(name) })
-    and (plan is not some(given) or given.fits(grid, losses))
-}
-
-spec fn opens(plan: Plan?, name: Str) -> Bool {
-  plan is some(given) and any open in given.open { open == name }
 }
 
 // The console's new study, if that's the only change to the studies and no snapshot was loaded.
@@ -333,28 +280,24 @@ spec fn State.added_study(self, earlier: State, console: ConsoleId) -> Study? {
   }
 }
 
+// The work is for the current snapshot, with the plan applied if there is one.
 fn State.add_study(
   edit self,
   edit tx: Tx,
   console: ConsoleId,
-  take plan_base: Frozen<Grid>?,
+  plan: Plan?,
   take work: Work,
-) -> Int {
+) -> Study {
   proved require @snapshot is some(current)
-    and identical(if plan_base is some(base) { base } else { work.network() }, current.intact.grid)
+    and (plan is not none or identical(work.network(), current.intact.grid))
   proved require work.is_unfinished()
 
+  plan_base = if plan is none { none } else { @snapshot?.intact.grid }
   @last_study += 1
-  @studies.push(Study {
-    id: @last_study,
-    console,
-    snapshot_number: @snapshot_number,
-    plan_base,
-    work,
-  })
-
+  study = Study { id: @last_study, console, snapshot_number: @snapshot_number, plan_base, work }
+  @studies.push(study)
   tx.wake_all(job_ready)
-  @last_study
+  study
 }
 
 // The network that has to be solved before this sweep can be stopped, if the sweep isn't ready yet.
@@ -416,53 +359,6 @@ pub fn State.is_asking(self, console: ConsoleId) -> Bool {
 }
 
 fn State.current_snapshot(self) -> Snapshot { @snapshot else fail refusals.no_snapshot() }
-
-// With no plan, a study shares the snapshot's own network.
-fn network_to_study(base: Frozen<Grid>, plan: Plan?, losses: [Name]) -> Frozen<Grid> {
-  claim succeeds == (plan is not some(given) or given.fits(base, losses))
-  claim if succeeds {
-    if plan is some(given) { given.gives(base, result) } else { identical(result, base) }
-  }
-
-  claim if succeeds {
-    (every name in losses { result.has_line(name) == base.has_line(name) })
-      and (result.lines.size > 0) == any line in base.lines { not opens(plan, line.name) }
-  }
-
-  given = plan else return base
-  Frozen.of(given.apply(base, losses) catch flaw { fail refusals.for_plan(flaw) })
-}
-
-fn listed_lines(grid: Grid, names: List<Name>?) -> Set<Size> {
-  claim succeeds == every name in names else [] { grid.has_line(name) }
-  claim if succeeds {
-    every at in result { at < grid.lines.size }
-  }
-
-  claim if succeeds {
-    every at, line in grid.lines {
-      result.has(at) == if names is some(listed) { listed.has(line.name) } else { true }
-    }
-  }
-
-  claim if succeeds {
-    every name in names else [] {
-      any at in result { grid.lines[at].name == name }
-    }
-  }
-
-  given = names else return Set.of(List.filled_by(grid.lines.size, line => Size(line)))
-
-  // Dropping repeats first bounds the searching, however long the list is.
-  Set.of(Set.of(given).map(name => find_line(grid, name)))
-}
-
-fn find_line(grid: Grid, name: Str) -> Size {
-  claim succeeds == grid.has_line(name)
-  claim if succeeds { result < grid.lines.size and grid.lines[result].name == name }
-
-  grid.lines.find_where(line => line.name == name) else fail refusals.unknown_line(name)
-}
 
 // ---- Jobs
 

@@ -3,7 +3,7 @@ import ./grid { Grid, Name }
 import ./outage { Outcome }
 import ./plan { Plan }
 import ./preparation { Preparation }
-import ./protocol { Conclusion, Finding, Message }
+import ./protocol { Conclusion, Finding, Message, Started }
 import ./report
 import ./sweep { Sweep }
 
@@ -59,15 +59,6 @@ pub spec fn Work.is_new_sweep(self, names: List<Name>?) -> Bool {
   }
 }
 
-// How many failures a sweep has to check in all.
-pub fn Work.listed(self) -> Size {
-  match self {
-    :what_if(_, _) => 0
-    :preparing(preparation) => preparation.lines.size
-    :sweep(sweep) => sweep.lines.size
-  }
-}
-
 pub spec fn Work.is_unfinished(self) -> Bool {
   self is not :sweep(sweep) or sweep.checked < sweep.lines.size
 }
@@ -96,6 +87,30 @@ pub spec fn Study.continues(self, earlier: Study) -> Bool {
       (:sweep(before), :sweep(sweep)) =>
         identical(sweep.intact, before.intact) and identical(sweep.lines, before.lines)
       else => identical(@work, earlier.work)
+    }
+}
+
+// What a console is told when its sweep starts.
+pub fn Study.announce(self) -> Started {
+  claim @is_announced_by(result)
+
+  listed = match @work {
+    :what_if(_, _) => panic("a what-if has only its answer")
+    :preparing(preparation) => preparation.lines.size
+    :sweep(sweep) => sweep.lines.size
+  }
+
+  Started { study: @id, snapshot: @snapshot_number, planned: @planned(), listed }
+}
+
+pub spec fn Study.is_announced_by(self, started: Started) -> Bool {
+  started.study == @id
+    and started.snapshot == @snapshot_number
+    and @is_marked(started.planned)
+    and match @work {
+      :what_if(_, _) => false
+      :preparing(preparation) => started.listed == preparation.lines.size
+      :sweep(sweep) => started.listed == sweep.lines.size
     }
 }
 
