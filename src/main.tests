@@ -42,7 +42,7 @@ fn work_slowly() {
     job => if tasks.sleep(10m) is :woke {
       :check(grid, lost) = job.task else panic("these scenes have no planned sweeps")
       outcome = outage.check(grid, lost)
-      shared_state.change(Shared, (room, tx) => room.finish_job(edit tx, job.study, outcome))
+      shared_state.change(Shared, (room, tx) => room.finish_check(edit tx, job.study, outcome))
     },
   )
 }

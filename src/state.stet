@@ -312,7 +312,7 @@ pub fn State.network_to_solve(self, console: ConsoleId, id: Int) -> Frozen<Grid>
   if @studies[at].work is :preparing(preparation) { preparation.grid } else { none }
 }
 
-// Ends one of the console's sweeps. If one of its jobs is under way, finish_job drops the result.
+// Ends one of the console's sweeps. If one of its jobs is under way, its result will be dropped.
 pub fn State.stop(edit self, edit tx: Tx, console: ConsoleId, id: Int, solved: Frozen<Outcome>?)
     fails Refusal {
   claim succeeds == any study in old @studies {
@@ -381,7 +381,7 @@ pub fn State.next_job(self) -> Job? {
   chosen?.next_job()
 }
 
-pub fn State.finish_job(edit self, edit tx: Tx, id: Int, outcome: Outcome) {
+pub fn State.finish_check(edit self, edit tx: Tx, id: Int, outcome: Outcome) {
   // A result that comes in after its study has ended is told to nobody.
   claim if not (old @studies).any(study => study.id == id) { identical(self, old self) }
 

@@ -36,7 +36,7 @@ fn Room.job(self) -> Job { @state.next_job() else panic("there's no job") }
 
 fn Room.finish(edit self, job: Job) {
   match job.task {
-    :check(grid, lost) => @state.finish_job(edit @tx, job.study, outage.check(grid, lost))
+    :check(grid, lost) => @state.finish_check(edit @tx, job.study, outage.check(grid, lost))
     :prepare(preparation) => @state.finish_step(job.study, Frozen.of(preparation.after_step()))
   }
 }

@@ -25,7 +25,7 @@ pub fn run() {
 
 fn run_job(job: Job) {
   // The study gets the result of its own job.
-  claim before State.finish_job(_, _, study, outcome) {
+  claim before State.finish_check(_, _, study, outcome) {
     study == job.study
       and job.task is :check(grid, lost)
       and identical(outcome.grid, grid)
@@ -41,7 +41,7 @@ fn run_job(job: Job) {
 
   // Every job's result is handed in, by a change that isn't rolled back.
   claim shared_state.change never failed and match job.task {
-    :check(_, _) => State.finish_job returned _
+    :check(_, _) => State.finish_check returned _
     :prepare(_) => State.finish_step returned _
   }
 
@@ -50,7 +50,7 @@ fn run_job(job: Job) {
     :check(grid, lost) => {
       outcome = tasks.uncanceled(forever, () => cores.compute(() => outage.check(grid, lost)))
         else panic("only a cancel or a deadline stops a check")
-      shared_state.change(Shared, (state, tx) => state.finish_job(edit tx, job.study, outcome))
+      shared_state.change(Shared, (state, tx) => state.finish_check(edit tx, job.study, outcome))
     }
     :prepare(preparation) => {
       stepped = tasks.uncanceled(
