@@ -1,17 +1,19 @@
 // Gets a planned sweep ready. Its network has yet to be solved and its failures put in order, which
 // can take as long as the sweep itself. So that's done in short steps, which what-ifs can overtake.
 import ./grid { Grid }
-import ./outage
+import ./outage { Outcome }
 import ./ranking { Ranking }
 import ./sweep { Sweep }
 
 pub type Preparation {
   pub readonly grid: Frozen<Grid>,
   pub readonly lines: List<Size>,
-  ranking: Ranking? = none,  // until the first step has solved the intact network
+  pub readonly intact: Frozen<Outcome>? = none,  // until the first step, or a stop, has solved it
+  ranking: Ranking? = none,                      // until the first step
 }
   claim not @lines.is_empty()
   claim @lines.all_distinct(line => line) and every line in @lines { line < @grid.lines.size }
+  claim if @intact is some(intact) { identical(intact.grid, @grid) and intact.lost is none }
   claim if @ranking is some(ranking) {
     identical(ranking.intact.grid, @grid)
       and ranking.intact.lost is none
@@ -29,11 +31,20 @@ pub fn Preparation.new(grid: Frozen<Grid>, listed: Set<Size>) -> Preparation {
 }
 
 pub fn Preparation.after_step(self) -> Preparation {
-  claim identical(result.grid, @grid) and result.lines == @lines
+  claim identical(result.grid, @grid) and result.lines == @lines and result.intact is not none
 
-  var ranking = @ranking else Ranking(Frozen.of(outage.check(@grid, none)), @lines)
+  intact = @intact else Frozen.of(outage.check(@grid, none))
+  var ranking = @ranking else Ranking(intact, @lines)
   if @ranking is not none { ranking.step() }
-  Preparation { ..self, ranking }
+  Preparation { ..self, intact, ranking }
+}
+
+// Takes the outcome of its intact network from a caller that couldn't wait for the first step.
+pub fn Preparation.with_intact(self, intact: Frozen<Outcome>) -> Preparation {
+  claim identical(result.grid, @grid) and result.lines == @lines and result.intact is not none
+
+  if intact.lost is not none or intact.grid != @grid { panic("that's another network's outcome") }
+  Preparation { ..self, intact }
 }
 
 // Returns none until there are no steps left.

@@ -300,21 +300,44 @@ fn State.add_study(
   study
 }
 
-// The network that has to be solved before this sweep can be stopped, if the sweep isn't ready yet.
+// A verdict says whether the intact network passes, so that has to be solved before a sweep can be
+// stopped. This returns it, if it's a planned one that the worker has yet to solve.
 pub fn State.network_to_solve(self, console: ConsoleId, id: Int) -> Frozen<Grid>? {
   claim every study in @studies {
     if study.id == id and study.console == console and study.work is :preparing(preparation) {
-      identical(result, some(preparation.grid))
+      preparation.intact is not none or identical(result, some(preparation.grid))
     }
   }
 
-  at = try @find_sweep(console, id)
-  if @studies[at].work is :preparing(preparation) { preparation.grid } else { none }
+  :preparing(preparation) = @studies[try @find_sweep(console, id)].work else return none
+  if preparation.intact is none { preparation.grid } else { none }
+}
+
+// Gives a sweep the outcome of its network_to_solve, unless it has become ready or ended meanwhile.
+pub fn State.keep_intact(edit self, console: ConsoleId, id: Int, intact: Frozen<Outcome>) {
+  claim if not (old @studies).any(
+    study => study.id == id and study.console == console and study.work is :preparing(_)
+  ) {
+    identical(self, old self)
+  }
+
+  // Nobody is told, and the other studies keep their progress and their turns.
+  claim identical(self, State { ..old self, studies: @studies })
+  claim @studies.size == (old @studies).size and every at, earlier in old @studies {
+    if earlier.id == id {
+      @studies[at].continues(earlier)
+    } else {
+      identical(@studies[at], earlier)
+    }
+  }
+
+  at = @find_sweep(console, id) else return
+  :preparing(preparation) = @studies[at].work else return
+  @studies[at].work = :preparing(Frozen.of(preparation.with_intact(intact)))
 }
 
 // Ends one of the console's sweeps. If one of its jobs is under way, its result will be dropped.
-pub fn State.stop(edit self, edit tx: Tx, console: ConsoleId, id: Int, solved: Frozen<Outcome>?)
-    fails Refusal {
+pub fn State.stop(edit self, edit tx: Tx, console: ConsoleId, id: Int) fails Refusal {
   claim succeeds == any study in old @studies {
     study.id == id and study.console == console and study.work is :preparing(_) | :sweep(_)
   }
@@ -332,7 +355,7 @@ pub fn State.stop(edit self, edit tx: Tx, console: ConsoleId, id: Int, solved: F
   claim if succeeds {
     @outbox(console).last() is some(:verdict(conclusion))
       and @has_posted(old self, console, [:verdict(conclusion)])
-      and any study in old @studies { study.id == id and study.is_summed_up(conclusion, solved) }
+      and any study in old @studies { study.id == id and study.is_summed_up(conclusion) }
   }
 
   // Stopping early is no way to be told "secure".
@@ -341,7 +364,7 @@ pub fn State.stop(edit self, edit tx: Tx, console: ConsoleId, id: Int, solved: F
   }
 
   study = @studies.remove(@find_sweep(console, id) else fail refusals.unknown_study())
-  @post(edit tx, console, :verdict(study.conclude_early(solved)))
+  @post(edit tx, console, :verdict(study.conclude_early()))
 }
 
 fn State.find_sweep(self, console: ConsoleId, id: Int) -> Size? {

@@ -283,8 +283,11 @@ test "a planned sweep never takes the preparation of other lines or another netw
 
 // Returns the verdict, and leaves it in the outbox.
 fn Room.stop(edit self, console: ConsoleId, id: Int) -> protocol.Conclusion {
-  solved = @state.network_to_solve(console, id).map(grid => Frozen.of(outage.check(grid, none)))
-  @state.stop(edit @tx, console, id, solved)
+  if @state.network_to_solve(console, id) is some(grid) {
+    @state.keep_intact(console, id, Frozen.of(outage.check(grid, none)))
+  }
+
+  @state.stop(edit @tx, console, id)
   some(:verdict(end)) = @state.outboxes.at(console).last() else panic("there's no verdict")
   end
 }
@@ -328,15 +331,36 @@ test "at every step of getting ready, a stopped sweep tells of its planned netwo
   expect room.read(ann) == ["started 1", "verdict 1"] and room.state.next_job() is none
 }
 
+test "the worker may go on with a sweep while its stop solves the intact network" {
+  var (room, ann, _) = open_room()
+  room.sweep(ann, Plan {})
+  unsolved = room.state.network_to_solve(ann, 1) else panic("it's already solved")
+
+  // Two steps get it ready, and three checks end it.
+  jobs = each(0..=5)
+  kept_after = each(0..=jobs)
+  _ = room.read(ann)
+  _ = room.work(kept_after)
+  room.state.keep_intact(ann, 1, Frozen.of(outage.check(unsolved, none)))
+  _ = room.work(jobs - kept_after)
+  if jobs == 5 {
+    expect room.stop(ann, 1) fails Refusal { code: :unknown_study, .. }
+  } else {
+    end = room.stop(ann, 1)
+    expect end.verdict is :incomplete and end.intact_passed and end.checked == max(jobs - 2, 0)
+  }
+}
+
 test "a stopped sweep never takes another outcome for that of its intact network" {
   var (room, ann, _) = open_room()
   room.sweep(ann, Plan {})
   loss = outage.check(room.state.current_snapshot().intact.grid, 0)
-  solved = each(none, snapshot.prepare(triangle(80)).intact, Frozen.of(loss))
+  wrong = each(none, snapshot.prepare(triangle(80)).intact, Frozen.of(loss))
   sim.allow_panics(1)
   expect tasks.isolated(() => {
     var draft = copy room
-    draft.state.stop(edit draft.tx, ann, 1, solved)
+    if wrong is some(outcome) { draft.state.keep_intact(ann, 1, outcome) }
+    draft.state.stop(edit draft.tx, ann, 1)
   }) fails tasks.StopReport { .. }
 }
 

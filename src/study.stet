@@ -243,19 +243,14 @@ pub fn Study.record(edit self, outcome: Outcome) -> Progress {
   }
 }
 
-// Sums up a sweep that's stopped with failures left to check, so it's never secure. A sweep that
-// isn't ready yet has to be given the outcome of its intact network.
-pub fn Study.conclude_early(self, solved: Frozen<Outcome>?) -> Conclusion {
-  claim @is_summed_up(result, solved)
+// Sums up a sweep that's stopped with failures left to check, so it's never secure.
+pub fn Study.conclude_early(self) -> Conclusion {
+  claim @is_summed_up(result)
 
   (checked, failed, intact_passed) = match @work {
     :what_if(_, _) => panic("a what-if can't be stopped")
     :preparing(preparation) => {
-      intact = solved else panic("the planned network wasn't solved")
-      if intact.lost is not none or intact.grid != preparation.grid {
-        panic("that's another network's outcome")
-      }
-
+      intact = preparation.intact else panic("the planned network wasn't solved")
       (0, 0, intact.passes())
     }
     :sweep(sweep) => (sweep.checked, sweep.failed, sweep.intact.passes())
@@ -275,7 +270,7 @@ pub fn Study.conclude_early(self, solved: Frozen<Outcome>?) -> Conclusion {
 
 // It's the verdict of this sweep if it's stopped now. It counts the results that were recorded, and
 // is insecure exactly if one of them or the intact network failed.
-pub spec fn Study.is_summed_up(self, conclusion: Conclusion, solved: Frozen<Outcome>?) -> Bool {
+pub spec fn Study.is_summed_up(self, conclusion: Conclusion) -> Bool {
   is_clean = conclusion.failed == 0 and conclusion.intact_passed
   conclusion.study == @id
     and conclusion.snapshot == @snapshot_number
@@ -286,7 +281,7 @@ pub spec fn Study.is_summed_up(self, conclusion: Conclusion, solved: Frozen<Outc
       :what_if(_, _) => false
       :preparing(preparation) => conclusion.checked == 0
         and conclusion.failed == 0
-        and solved is some(intact)
+        and preparation.intact is some(intact)
         and intact.grid == preparation.grid
         and intact.lost is none
         and conclusion.intact_passed == intact.is_safe()

@@ -6,8 +6,7 @@ import net
 import shared_state
 import tasks
 import server/listener
-import ./grid { Grid }
-import ./outage { Outcome }
+import ./outage
 import ./protocol { CloseReason, Closing, Message, Request }
 import ./refusals { Refusal }
 import ./snapshot
@@ -167,7 +166,7 @@ fn handle_request(console: ConsoleId, request: Request) {
     sender == console and request is :sweep(sent) and asked == sent
   }
 
-  claim before State.stop(_, _, sender, id, _) {
+  claim before State.stop(_, _, sender, id) {
     sender == console and request is :stop(sent) and sent.id() == id
   }
 
@@ -203,18 +202,18 @@ fn handle_request(console: ConsoleId, request: Request) {
       shared_state.change(Shared, (state, tx) => state.start_sweep(edit tx, console, asked))
     :stop(asked) => {
       id = asked.id() else fail refusals.unknown_study()
-      unsolved = shared_state.read(Shared, state => state.network_to_solve(console, id))
-      solved = unsolved.map(grid => solve_intact(grid))
-      shared_state.change(Shared, (state, tx) => state.stop(edit tx, console, id, solved))
+      solve_before_stop(console, id)
+      shared_state.change(Shared, (state, tx) => state.stop(edit tx, console, id))
     }
   }
 }
 
-// A verdict says whether the intact network passes. This isn't left to the worker, since what-ifs
-// can keep that busy for good.
-fn solve_intact(grid: Frozen<Grid>) -> Frozen<Outcome> {
-  cores.compute(() => Frozen.of(outage.check(grid, none)))
+// This isn't left to the worker, since what-ifs can keep that busy for good.
+fn solve_before_stop(console: ConsoleId, id: Int) {
+  grid = shared_state.read(Shared, state => state.network_to_solve(console, id)) else return
+  intact = cores.compute(() => Frozen.of(outage.check(grid, none)))
     else fail listener.EndReason.draining  // A shutdown canceled it.
+  shared_state.change(Shared, (state, _) => state.keep_intact(console, id, intact))
 }
 
 fn refuse(console: ConsoleId, refusal: Refusal) {
