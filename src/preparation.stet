@@ -3,7 +3,7 @@
 import ./grid { Grid }
 import ./outage { Outcome }
 import ./ranking { Ranking }
-import ./sweep { Sweep }
+import ./sweep { Sweep, Tally }
 
 pub type Preparation {
   pub readonly grid: Frozen<Grid>,
@@ -45,6 +45,11 @@ pub fn Preparation.with_intact(self, intact: Frozen<Outcome>) -> Preparation {
 
   if intact.lost is not none or intact.grid != @grid { panic("that's another network's outcome") }
   Preparation { ..self, intact }
+}
+
+pub fn Preparation.tally(self) -> Tally {
+  intact = @intact else panic("the planned network wasn't solved")
+  Tally { checked: 0, failed: 0, left: @lines.size, intact_passed: intact.passes() }
 }
 
 // Returns none until there are no steps left.

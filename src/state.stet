@@ -364,7 +364,7 @@ pub fn State.stop(edit self, edit tx: Tx, console: ConsoleId, id: Int) fails Ref
   }
 
   study = @studies.remove(@find_sweep(console, id) else fail refusals.unknown_study())
-  @post(edit tx, console, :verdict(study.conclude_early()))
+  @post(edit tx, console, :verdict(study.conclude()))
 }
 
 fn State.find_sweep(self, console: ConsoleId, id: Int) -> Size? {

@@ -227,44 +227,35 @@ pub fn Study.record(edit self, outcome: Outcome) -> Progress {
       // allow(slow-guard): comparing two networks costs far less than solving one.
       sweep.record(outcome)
       update = Finding { study, snapshot, planned, result: report.brief(outcome) }
-      verdict = sweep.verdict() else return Progress { update }
-      conclusion = Conclusion {
-        study,
-        snapshot,
-        planned,
-        verdict,
-        checked: sweep.checked,
-        failed: sweep.failed,
-        intact_passed: sweep.intact.passes(),
-      }
-
-      Progress { update, last: :verdict(conclusion) }
+      if not sweep.is_finished() { return Progress { update } }
+      Progress { update, last: :verdict(@conclude()) }
     }
   }
 }
 
-// Sums up a sweep that's stopped with failures left to check, so it's never secure.
-pub fn Study.conclude_early(self) -> Conclusion {
-  claim @is_summed_up(result)
+// Sums up a sweep as it stands. If it has failures left to check, that's because it was stopped.
+pub fn Study.conclude(self) -> Conclusion {
+  claim if @work.is_unfinished() {
+    @is_summed_up(result)
+  } else {
+    @work is :sweep(sweep) and concludes(result, self, sweep)
+  }
 
-  (checked, failed, intact_passed) = match @work {
-    :what_if(_, _) => panic("a what-if can't be stopped")
-    :preparing(preparation) => {
-      intact = preparation.intact else panic("the planned network wasn't solved")
-      (0, 0, intact.passes())
-    }
-    :sweep(sweep) => (sweep.checked, sweep.failed, sweep.intact.passes())
+  tally = match @work {
+    :what_if(_, _) => panic("a what-if has no verdict")
+    :preparing(preparation) => preparation.tally()
+    :sweep(sweep) => sweep.tally()
   }
 
   Conclusion {
     study: @id,
     snapshot: @snapshot_number,
     planned: @planned(),
-    verdict: if failed == 0 and intact_passed { :incomplete } else { :insecure },
-    checked,
-    failed,
-    intact_passed,
-    stopped: true,
+    verdict: tally.verdict(),
+    checked: tally.checked,
+    failed: tally.failed,
+    intact_passed: tally.intact_passed,
+    stopped: if tally.left > 0 { true } else { none },
   }
 }
 

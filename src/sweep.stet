@@ -7,6 +7,14 @@ import ./snapshot { Snapshot }
 // Only a sweep that was stopped can be incomplete.
 pub type Verdict = secure | insecure | incomplete
 
+// What a sweep has found so far, and how many failures it has left to check.
+pub data Tally { checked: Size, failed: Size, left: Size, intact_passed: Bool }
+
+pub fn Tally.verdict(self) -> Verdict {
+  if @failed > 0 or not @intact_passed { return :insecure }
+  if @left > 0 { :incomplete } else { :secure }
+}
+
 pub type Sweep {
   pub readonly intact: Frozen<Outcome>,
   pub readonly lines: Frozen<List<Size>>,  // in the order that they're checked
@@ -71,18 +79,28 @@ pub fn Sweep.record(edit self, outcome: Outcome) {
   @outcomes = proof_only(@outcomes + [outcome])
 }
 
-// Returns none until every failure has been checked, even if one has already failed.
-pub fn Sweep.verdict(self) -> Verdict? {
-  claim (result is none) == (@checked < @lines.size) and result is not some(:incomplete)
-  claim if result is some(:secure) { @has_passed_everything() }
+// It goes on until every failure has been checked, even if one has already failed.
+pub fn Sweep.is_finished(self) -> Bool {
+  claim result == not (@checked < @lines.size)
+
+  @checked == @lines.size
+}
+
+pub fn Sweep.tally(self) -> Tally {
+  claim if result.verdict() is :incomplete { @checked < @lines.size }
+  claim if result.verdict() is :secure { @checked == @lines.size and @has_passed_everything() }
 
   // There are no false alarms either.
-  claim if result is some(:insecure) {
+  claim if result.verdict() is :insecure {
     not @intact.is_safe() or any outcome in @outcomes { not outcome.is_safe() }
   }
 
-  if @checked < @lines.size { return none }
-  if @failed == 0 and @intact.passes() { :secure } else { :insecure }
+  Tally {
+    checked: @checked,
+    failed: @failed,
+    left: @lines.size - @checked,
+    intact_passed: @intact.passes(),
+  }
 }
 
 pub spec fn Sweep.has_passed_everything(self) -> Bool {
@@ -95,7 +113,7 @@ pub spec fn Sweep.has_passed_everything(self) -> Bool {
 
 // Rule 1 in a console's own terms: each name that it listed has a passing result.
 pub proof fn secure_means_every_name_passed(sweep: Sweep, names: List<Name>?, name: Name) {
-  require sweep.covers(names) and sweep.verdict() is some(:secure)
+  require sweep.covers(names) and sweep.tally().verdict() is :secure
   require if names is some(listed) { listed.has(name) } else { sweep.intact.grid.has_line(name) }
 
   claim any outcome in sweep.outcomes {
