@@ -10,23 +10,20 @@ import ./refusals { Refusal }
 import ./requests { handle_request, refuse }
 import ./state { Shared, State, posted_to }
 import ./study { ConsoleId }
+import ./timeouts
 
 const max_request_size = 1 << 20
 const max_read_ahead = max_request_size + "\r\n".size
-const max_idle = 1h  // A trainee may study one answer for a long time.
-
-// The system shows a console's reading only in large steps, so slow reading can look like none.
-const max_stall = 1h
 
 // It takes two probes to find that a console has gone, and its seat has to be free in five seconds.
 const probe_interval = 1s
 
 pub const options: listener.Options = listener.Options {
   max_connections: 100,
-  idle_timeout: max_idle,
-  read_timeout: 60s,
-  request_read_timeout: 60s,
-  write_timeout: max_stall,
+  idle_timeout: timeouts.max_idle,
+  read_timeout: timeouts.max_request_time,
+  request_read_timeout: timeouts.max_request_time,
+  write_timeout: timeouts.max_stall,
   shutdown_timeout: 4s,
   files_per_connection: 0,
   memory_per_connection: 2 * max_request_size,
@@ -49,50 +46,22 @@ pub fn handle_connection(edit connection: listener.Connection) {
   serve_requests(edit connection, console) catch :closed { hear_out(edit connection, console) }
 }
 
-// The console may have closed only its sending side. If it has gone, a send will fail. So while
-// there's nothing to tell, it's probed with spaces, which JSON allows ahead of the next message.
+// The console may have closed only its sending side. If it has gone, a send will fail, so it's
+// probed while there's nothing to tell.
 fn hear_out(edit connection: listener.Connection, console: ConsoleId) {
   while has_studies(console) {
     // It's usually a read that notices a shutdown, and there are no more of those.
     if listener.is_draining() { fail listener.EndReason.draining }
-    waited = connection.wait_for(posted_to(console), probe_interval, () => has_messages(console))
-    if waited is :timed_out { connection.send_while_reading(" ", max_read_ahead) }
-    deliver(edit connection, console)
+    deliver_next(edit connection, console, probe_after: probe_interval)
   }
 
   deliver(edit connection, console)
   Net.shutdown(connection.socket)
-  wait_until_received(connection.socket, pause => {
-    not listener.is_draining() and tasks.sleep(pause) is :woke
-  })
-}
-
-// Waits until all that was sent has reached the console's system, or `keep_waiting` returns false.
-// Once a socket is closed, our own system would keep trying for only a few minutes.
-fn wait_until_received(
-  socket: net.Conn,
-  keep_waiting: fn(Duration) -> Bool fails listener.EndReason,
-) {
-  var backlog = Net.unacked_bytes(socket), last_progress = Clock.monotonic()
-  while backlog > 0 {
-    stall = Clock.monotonic() - last_progress
-    if stall >= max_stall or Net.peek(socket) is :broken { fail listener.EndReason.aborted }
-
-    // A console that's keeping up needs only a round trip, so the first pauses are short.
-    if not keep_waiting(min(stall + 10ms, 1s)) { return }
-    left = Net.unacked_bytes(socket)
-    if left < backlog { last_progress = Clock.monotonic() }
-    backlog = left
-  }
+  timeouts.wait_until_received(connection.socket)
 }
 
 fn serve_requests(edit connection: listener.Connection, console: ConsoleId) {
-  // During this first wait, the listener may time a silent console out or give its seat away. After
-  // that it can't tell an idle console from one that's getting results, so wait_while_idle does.
-  connection.mark_idle()
-  _ = connection.peek(1)
-  connection.idle_timeout = forever
-
+  timeouts.wait_for_first_input(edit connection)
   loop {
     line = next_line(edit connection, console)
     if line.trim().is_empty() { continue }
@@ -117,7 +86,10 @@ fn serve_requests(edit connection: listener.Connection, console: ConsoleId) {
 fn next_line(edit connection: listener.Connection, console: ConsoleId) -> List<u8> {
   loop {
     deliver(edit connection, console)
-    if not has_studies(console) { wait_while_idle(edit connection, console) }
+    if not has_studies(console) {
+      timeouts.wait_while_idle(edit connection, posted_to(console), () => has_messages(console))
+    }
+
     line = connection.read_line_or(
       max_request_size,
       posted_to(console),
@@ -128,17 +100,6 @@ fn next_line(edit connection: listener.Connection, console: ConsoleId) -> List<u
 
     if line is some(whole) { return whole }
   }
-}
-
-// Returns once there's input or a message. Time that's spent catching up doesn't count as idle.
-fn wait_while_idle(edit connection: listener.Connection, console: ConsoleId) {
-  socket = connection.socket
-  wait_until_received(socket, pause => stays_quiet(edit connection, console, pause))
-  if stays_quiet(edit connection, console, max_idle) { fail listener.EndReason.idle }
-}
-
-fn stays_quiet(edit connection: listener.Connection, console: ConsoleId, time: Duration) -> Bool {
-  connection.wait_for_input_or(posted_to(console), time, () => has_messages(console)) is :timed_out
 }
 
 // Reads what came between the last newline and the close, just as if a newline had followed.
@@ -169,8 +130,15 @@ fn deliver(edit connection: listener.Connection, console: ConsoleId) {
   connection.mark_idle()
 }
 
-fn deliver_next(edit connection: listener.Connection, console: ConsoleId) {
-  _ = connection.wait_for(posted_to(console), forever, () => has_messages(console))
+// Waits for a message, and delivers it. If there's none within `probe_after`, this sends a space
+// instead, which JSON allows ahead of the next message.
+fn deliver_next(
+  edit connection: listener.Connection,
+  console: ConsoleId,
+  probe_after: Duration = forever,
+) {
+  waited = connection.wait_for(posted_to(console), probe_after, () => has_messages(console))
+  if waited is :timed_out { connection.send_while_reading(" ", max_read_ahead) }
   deliver(edit connection, console)
 }
 

@@ -37,6 +37,18 @@ test "whatever a console is waiting for, a shutdown ends with a notice and no ve
   })
 }
 
+test "a console whose what-if is waiting is sent nothing but the notice, not even a space"
+    with scenarios {
+  with_server(pace: :slow, () => {
+    _ = load("instructor", valley())
+    var console = Reader()
+    console.send(what_if("dam-town"))
+    wait(5m)
+    send_sigterm()
+    expect console.receive() == `{"type":"closing","reason":"shutdown"}`
+  })
+}
+
 test "a console that's hearing its sweep out is told of a shutdown" with scenarios {
   with_server(pace: :slow, () => {
     _ = load("instructor", valley())
