@@ -24,6 +24,10 @@ pub fn handle_request(console: ConsoleId, request: Request) {
     sender == console and request is :sweep(sent) and asked == sent
   }
 
+  claim before State.keep_intact(_, sender, id, _) {
+    sender == console and request is :stop(sent) and sent.id() == id
+  }
+
   claim before State.stop(_, _, sender, id) {
     sender == console and request is :stop(sent) and sent.id() == id
   }

@@ -12,8 +12,8 @@
 // has no study running, and has      max_idle          wait_while_idle
 //   received everything
 //
-// The listener can't keep the last two. It sees a console's reading only while a write is waiting,
-// and can't tell an idle console from one that's waiting for results.
+// The listener can't keep the last two. Its write timeout holds only while a write is waiting, and
+// it can't tell an idle console from one that's waiting for results.
 import net
 import tasks
 import server/listener

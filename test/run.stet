@@ -164,7 +164,7 @@ fn start_sweep(edit client: Client, request: Str) -> Text {
   json.object().put("type", "stop").put("study", study).finish()
 }
 
-// None of these sweeps is ready, so each stop has a network to solve. No what-if waits for them.
+// None of these sweeps is ready, and most stops have a network to solve. No what-if waits for them.
 fn try_what_ifs_beside_stops(port: net.Port) {
   time_limit = load_slowest_snapshot(port)
   var planners = List.filled_by(50, _ => Client(port)), asker = Client(port), stops = List<Text>()
